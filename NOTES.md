@@ -1,0 +1,21 @@
+# Notes
+
+## Open questions
+- **What is the team's own format?** SPEC.md doesn't give it, so README.md defines one in plain text.
+- **Should the history outlast the process?** It doesn't. A restart is a fresh simulation run, with no
+  history and no sequence numbers, so restarted controllers can count from the beginning again.
+- **Can a source that latched while the board was awake be the wake reason?** It can, if its
+  controller hasn't cleared it, because it's "pending at that moment".
+- **When did a source latch?** When its report arrives. Nothing orders the datagrams of two
+  controllers, so a report that's delayed past a notice counts in the later phase.
+- **Can the host give up on entering suspend when no source has latched?** SPEC.md has no such notice,
+  so a `resumed` that comes before `suspended` is refused, unless the suspend was aborted.
+
+## Rules that must always hold
+1. Each completed resume names exactly one reason, and every controller is told the same one.
+2. That reason is the highest-priority source pending at that moment, or unknown if none was.
+3. A source that latched during suspend entry is recorded as an abort, and that latch is never a wake
+   reason.
+4. A datagram whose sequence number isn't newer than the last one accepted from its controller changes
+   nothing.
+5. The history has every cycle, once, and a cycle's verdict never changes.
