@@ -1,0 +1,17 @@
+test "a source is a place in the list" {
+  roster = Roster.parse("power,lid-0,usb_A")
+  expect roster.find("power") == 0 and roster.find("usb_A") == 2
+  expect roster.find("lid") is none
+  expect roster.name(1) == "lid-0"
+}
+
+expect Roster.parse("") fails :empty
+expect Roster.parse("lid,timer,lid") fails :repeated("lid")
+expect Roster.parse(each("lid,", "lid, timer", "a=b", "unknown", "é")) fails :bad_name(_)
+
+test "a roster has up to 128 names of up to 32 bytes" {
+  names = List.filled_by(129, i => i.zero_pad(32))
+  expect Roster.parse(names[..128].join(",")).find(names[127]) == 127
+  expect Roster.parse(names.join(",")) fails :too_many
+  expect Roster.parse("a".repeat(33)) fails :bad_name(_)
+}
