@@ -1,7 +1,7 @@
 // Decides which of the controllers' messages count.
 must not panic
 
-import ./roster { Source }
+import ./board { Source }
 
 pub type Sequence = u64
 

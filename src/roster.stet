@@ -1,11 +1,8 @@
 // The controllers that the operator configured, in order of priority.
+import ./board { Source }
 
 const max_controllers = 128
 const max_name_size = 32
-
-// A controller's place in the roster, where 0 has the highest priority. Each controller is one
-// source of interrupts.
-pub type Source = u8
 
 pub type Roster { names: List<Text> } where names.size <= max_controllers
 
