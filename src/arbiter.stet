@@ -1,23 +1,56 @@
-// Decides which of the controllers' messages count.
+// Decides which of the controllers' messages reach the board.
 must not panic
 
-import ./board { Source }
+import ./board { Board, Cycle, Event, Source }
 
 pub type Sequence = u64
 
-pub data Message { source: Source, sequence: Sequence }
+pub data Message { source: Source, sequence: Sequence, event: Event }
 
-// Why a message changed nothing.
-pub type Rejection = stale(last: Sequence)
+// Why a message changed nothing. An early notice doesn't use up its sequence number, so the notice
+// that it overtook still counts, and it can then be sent again as it was.
+pub type Rejection = stale(last: Sequence) | early
 
-pub type Arbiter { last_accepted: Map<Source, Sequence> = Map() }
+pub type Arbiter {
+  pub readonly board: Board = Board.new(),
+  last_accepted: Map<Source, Sequence> = Map(),
+}
 
 pub fn Arbiter.new() -> Arbiter { Arbiter {} }
 
-pub fn Arbiter.receive(edit self, message: Message) fails Rejection {
+spec fn is_newer(arbiter: Arbiter, message: Message) -> Bool {
+  if arbiter.last_accepted.get(message.source) is some(last) {
+    message.sequence > last
+  } else {
+    true
+  }
+}
+
+// Returns the cycle that this message gave a verdict, if any.
+pub fn Arbiter.receive(edit self, message: Message, now: Moment) -> Cycle? fails Rejection {
+  // A duplicated or reordered message is rejected, and a rejected message changes nothing.
+  claim if not is_newer(old self, message) { fails }
+  claim if fails { identical(self, old self) }
+
+  // A newer report is always accepted.
+  claim if is_newer(old self, message) and message.event is not :notice(_) { succeeds }
+
+  // An accepted message sets its own controller's number, and no other's.
+  claim if succeeds {
+    every source: Source {
+      if source == message.source {
+        @last_accepted.get(source) == message.sequence
+      } else {
+        @last_accepted.get(source) == (old @last_accepted).get(source)
+      }
+    }
+  }
+
   if @last_accepted.get(message.source) is some(last) and message.sequence <= last {
     fail :stale(last)
   }
 
+  if message.event is :notice(notice) and @board.timing(notice) is :early { fail :early }
   @last_accepted[message.source] = message.sequence
+  @board.apply(message.source, message.event, now)
 }

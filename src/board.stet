@@ -45,6 +45,9 @@ pub fn Board.new() -> Board { Board {} }
 // The cycle that's under way, or the next one if the board is awake.
 pub fn Board.current_cycle(self) -> CycleNumber { @history.size + 1 }
 
+// Returns none unless that cycle has its verdict.
+pub fn Board.recorded(self, number: CycleNumber) -> read Cycle? { @history.get(number - 1) }
+
 table timing_in_cycle(phase: Phase, step: Step) -> Timing {
   :awake       | :suspending => :due
   :awake       | _           => :early

@@ -16,6 +16,65 @@ fn with_server(scenario: fn()) {
 // Sends a datagram, unless it's empty, and returns the next one that arrives, or "" if none does.
 fn send(socket: Str, text: Str) -> Text { write_bytes(socket, text, 100ms).bytes().utf8_lossy() }
 
+fn receive(socket: Str) -> Text { send(socket, "") }
+
+fn accept(socket: Str, text: Str) { expect send(socket, text).starts_with("ok ") }
+
+test "each controller that has been heard from is told the wake reason, once" {
+  with_server(() => {
+    accept("timer", "clear timer 1")
+    accept("power", "suspending power 1 1")
+    accept("power", "suspended power 2 1")
+    accept("timer", "pending timer 2")
+    accept("lid", "pending lid 1")
+    expect send("power", "resumed power 3 1") == "ok power 3 cycle=1 wake=lid\n"
+    for name in controllers { expect receive(name) == "verdict {name} cycle=1 wake=lid\n" }
+
+    // Neither a copy of the notice nor another controller's brings a second round of verdicts.
+    expect send("power", "resumed power 3 1") == "ignored power 3 last=3 cycle=1 wake=lid\n"
+    expect send("timer", "resumed timer 3 1") == "ok timer 3 cycle=1 wake=lid\n"
+    for name in controllers { expect receive(name) == "" }
+  })
+}
+
+test "a late copy of a report doesn't explain a later wake, which is logged as unknown" {
+  with_server(() => {
+    since = checkpoint()
+    accept("lid", "pending lid 1")
+    accept("lid", "clear lid 2")
+    accept("power", "suspending power 1 1")
+    accept("power", "suspended power 2 1")
+    expect send("lid", "pending lid 1") == "ignored lid 1 last=2\n"
+    expect send("power", "resumed power 3 1") == "ok power 3 cycle=1 wake=unknown\n"
+    expect since.log_lines() == ["warn: unknown wake cycle=1"]
+  })
+}
+
+test "a notice that overtook another is refused, and counts when it's sent again" {
+  with_server(() => {
+    accept("power", "suspending power 1 1")
+    expect send("power", "resumed power 3 1") == "early power 3 cycle=1 phase=entering\n"
+    accept("power", "suspended power 2 1")
+    expect send("power", "resumed power 3 1") == "ok power 3 cycle=1 wake=unknown\n"
+  })
+}
+
+test "verdicts follow a controller to a new address, but not a stale datagram" {
+  with_server(() => {
+    for socket in ["moved", "replayer"] { udp_connect_to(socket, 8090) }
+
+    accept("lid", "clear lid 1")
+    accept("moved", "clear lid 2")
+    expect send("replayer", "clear lid 2") == "ignored lid 2 last=2\n"
+    for at, step in ["suspending", "suspended", "resumed"] {
+      accept("power", "{step} power {at} 1")
+    }
+
+    expect receive("moved") == "verdict lid cycle=1 wake=unknown\n"
+    expect receive("lid") == "" and receive("replayer") == ""
+  })
+}
+
 test "each controller's duplicated and reordered reports are ignored" {
   with_server(() => {
     expect send("lid", "pending lid 5\n") == "ok lid 5\n"

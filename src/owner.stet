@@ -1,7 +1,9 @@
 // The one task that holds the state. It takes requests in order of arrival, and says what to send.
+import logging
 import net
 import server/mailbox
 import ./arbiter { Arbiter, Message }
+import ./board { Cycle, Source }
 import ./replies
 import ./roster { Roster }
 
@@ -10,7 +12,12 @@ pub data Datagram { to: net.Peer, text: Text }
 
 pub shared port Inbox = mailbox.Mailbox<Request, List<Datagram>>
 
-type Owner { roster: Roster, arbiter: Arbiter = Arbiter.new() }
+type Owner {
+  roster: Roster,
+  arbiter: Arbiter = Arbiter.new(),
+  // where each controller's last accepted message came from
+  addresses: Map<Source, net.Peer> = Map(),
+}
 
 // Serves the inbox until this task is canceled.
 pub fn run(roster: Roster) {
@@ -19,9 +26,25 @@ pub fn run(roster: Roster) {
 }
 
 fn Owner.receive(edit self, sender: net.Peer, message: Message) -> List<Datagram> {
-  @arbiter.receive(message) catch rejection {
-    return [Datagram { to: sender, text: replies.rejected(@roster, message, rejection) }]
+  decided = @arbiter.receive(message, Clock.now()) catch rejection {
+    text = replies.rejected(@roster, @arbiter.board, message, rejection)
+    return [Datagram { to: sender, text }]
   }
 
-  [Datagram { to: sender, text: replies.accepted(@roster, message) }]
+  @addresses[message.source] = sender
+  answer = Datagram { to: sender, text: replies.accepted(@roster, @arbiter.board, message) }
+  cycle = decided else return [answer]
+  @log(cycle)
+  [answer] + @announcements(cycle)
+}
+
+fn Owner.announcements(self, cycle: Cycle) -> List<Datagram> {
+  @addresses.map((source, to) => Datagram { to, text: replies.verdict(@roster, source, cycle) })
+}
+
+fn Owner.log(self, cycle: Cycle) {
+  match cycle.verdict {
+    :wake(_) => {}
+    :unknown_wake => logging.log(:warn, "unknown wake", numbers: [("cycle", cycle.number)])
+  }
 }

@@ -1,17 +1,52 @@
 // Writes the datagrams that the server sends. README.md describes the format.
 import ./arbiter { Message, Rejection }
+import ./board { Board, Cycle, Phase, Source }
 import ./requests { ParseError }
 import ./roster { Roster }
 
-pub fn accepted(roster: Roster, message: Message) -> Text {
-  "ok {roster.name(message.source)} {message.sequence}\n"
+table phase_name(phase: Phase) -> Str {
+  :awake       => "awake"
+  :entering(_) => "entering"
+  :asleep(_)   => "asleep"
 }
 
-pub fn rejected(roster: Roster, message: Message, rejection: Rejection) -> Text {
-  subject = "{roster.name(message.source)} {message.sequence}"
-  match rejection {
-    :stale(last) => "ignored {subject} last={last}\n"
+fn position_fields(board: Board) -> Text {
+  "cycle={board.current_cycle()} phase={phase_name(board.phase)}"
+}
+
+fn verdict_fields(roster: Roster, cycle: Cycle) -> Text {
+  match cycle.verdict {
+    :wake(source) => "cycle={cycle.number} wake={roster.name(source)}"
+    :unknown_wake => "cycle={cycle.number} wake=unknown"
   }
+}
+
+// The answer to a notice repeats its cycle's verdict, so a controller that missed one can ask
+// again.
+fn repeated_verdict(roster: Roster, board: Board, message: Message) -> Text {
+  :notice(notice) = message.event else return ""
+  cycle = board.recorded(notice.cycle) else return ""
+  " {verdict_fields(roster, cycle)}"
+}
+
+fn subject(roster: Roster, message: Message) -> Text {
+  "{roster.name(message.source)} {message.sequence}"
+}
+
+pub fn accepted(roster: Roster, board: Board, message: Message) -> Text {
+  "ok {subject(roster, message)}{repeated_verdict(roster, board, message)}\n"
+}
+
+pub fn rejected(roster: Roster, board: Board, message: Message, rejection: Rejection) -> Text {
+  about = subject(roster, message)
+  match rejection {
+    :stale(last) => "ignored {about} last={last}{repeated_verdict(roster, board, message)}\n"
+    :early => "early {about} {position_fields(board)}\n"
+  }
+}
+
+pub fn verdict(roster: Roster, to: Source, cycle: Cycle) -> Text {
+  "verdict {roster.name(to)} {verdict_fields(roster, cycle)}\n"
 }
 
 // A foreign datagram gets no reply, since two servers that answered each other's errors would never

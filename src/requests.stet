@@ -1,5 +1,6 @@
 // Parses the datagrams that the server receives. README.md describes the format.
 import ./arbiter { Message }
+import ./board { CycleNumber, Event, Notice, Step }
 import ./roster { Roster }
 
 pub const max_size = 512
@@ -12,11 +13,25 @@ fn words_of(datagram: [u8]) -> List<Str> fails ParseError {
   text.words().list()
 }
 
+fn parse_cycle(digits: Str) -> CycleNumber fails ParseError {
+  number = digits.parse_digits(10) else fail :malformed
+  CycleNumber.of(number) else fail :malformed
+}
+
 pub fn parse_message(roster: Roster, datagram: [u8]) -> Message fails ParseError {
   words = words_of(datagram)
-  if words.first() != "pending" { fail :foreign }
-  [_, name, digits] = words[..] else fail :malformed
-  sequence = digits.to_u64() else fail :malformed
-  source = roster.find(name) else fail :unknown_controller
-  Message { source, sequence }
+  verb = words.first() else fail :foreign
+  event: Event = match verb {
+    "pending" => :latched
+    "clear" => :cleared
+    else => {
+      step = Step.from_name(verb) else fail :foreign
+      :notice(Notice { step, cycle: parse_cycle(words.get(3) else fail :malformed) })
+    }
+  }
+
+  if words.size != (if event is :notice(_) { 4 } else { 3 }) { fail :malformed }
+  sequence = words[2].to_u64() else fail :malformed
+  source = roster.find(words[1]) else fail :unknown_controller
+  Message { source, sequence, event }
 }
