@@ -20,14 +20,16 @@ pub type Event = latched | cleared | notice(Notice)
 // Whether the step in a notice has already been taken, is the next one, or has to wait for another.
 pub type Timing = past | due | early
 
-pub type Phase = awake | entering(began: Moment) | asleep(began: Moment)
+// While it's `aborting`, the cycle has its verdict, but the host hasn't yet said that it has left
+// suspend entry. A source that latches then belongs to the same abort.
+pub type Phase = awake | entering(began: Moment) | aborting | asleep(began: Moment)
 
-pub type Verdict = wake(Source) | unknown_wake
+pub type Verdict = wake(Source) | unknown_wake | abort(Source)
 
 pub data Cycle {
   number: CycleNumber,
   verdict: Verdict,
-  sources: List<Source>,  // all that were pending at the resume
+  sources: List<Source>,  // all that were pending at the resume, or that latched during the entry
   began: Moment,
   ended: Moment,
 }
@@ -39,11 +41,14 @@ pub type Board {
 }
   // The history has each cycle once, in order.
   claim every at, cycle in @history { cycle.number == at + 1 }
+  claim if @phase is :aborting { @history.last()?.verdict is some(:abort(_)) }
 
 pub fn Board.new() -> Board { Board {} }
 
 // The cycle that's under way, or the next one if the board is awake.
-pub fn Board.current_cycle(self) -> CycleNumber { @history.size + 1 }
+pub fn Board.current_cycle(self) -> CycleNumber {
+  if @phase is :aborting { @history.size } else { @history.size + 1 }
+}
 
 // Returns none unless that cycle has its verdict.
 pub fn Board.recorded(self, number: CycleNumber) -> read Cycle? { @history.get(number - 1) }
@@ -54,6 +59,8 @@ table timing_in_cycle(phase: Phase, step: Step) -> Timing {
   :entering(_) | :suspending => :past
   :entering(_) | :suspended  => :due
   :entering(_) | :resumed    => :early
+  :aborting    | :suspending => :past
+  :aborting    | _           => :due
   :asleep(_)   | :resumed    => :due
   :asleep(_)   | _           => :past
 }
@@ -61,72 +68,143 @@ table timing_in_cycle(phase: Phase, step: Step) -> Timing {
 pub fn Board.timing(self, notice: Notice) -> Timing {
   current = @current_cycle()
   if notice.cycle < current { return :past }
-  if notice.cycle == current { timing_in_cycle(@phase, notice.step) } else { :early }
+  if notice.cycle == current { return timing_in_cycle(@phase, notice.step) }
+
+  // A host that's told of an abort may go straight on to its next attempt.
+  is_retry = @phase is :aborting and notice.step is :suspending and notice.cycle - 1 == current
+  if is_retry { :due } else { :early }
 }
 
-spec fn completes_resume(board: Board, event: Event) -> Bool {
-  board.phase is :asleep(_)
-    and event is :notice(notice)
-    and notice.step is :resumed
-    and notice.cycle == board.history.size + 1
+spec fn announces(event: Event, step: Step, cycle: Int) -> Bool {
+  event is :notice(notice) and notice.step == step and notice.cycle == cycle
 }
+
+spec fn is_in_entry(board: Board) -> Bool { board.phase is :entering(_) | :aborting }
 
 spec fn names_highest(verdict: Verdict, pending: Set<Source>) -> Bool {
   match verdict {
     :wake(reason) => pending.has(reason) and every other in pending { reason <= other }
     :unknown_wake => pending.is_empty()
+    :abort(_) => false
   }
 }
 
 // Returns the cycle that this event gave a verdict, if any. A notice that isn't due does nothing.
 pub fn Board.apply(edit self, source: Source, event: Event, now: Moment) -> Cycle? {
-  // A resume gets a verdict, and nothing else does.
-  claim (result is not none) == completes_resume(old self, event)
+  spec next = (old @history).size + 1
+  spec resumes = old @phase is :asleep(_) and announces(event, :resumed, next)
+  spec aborts = old @phase is :entering(_) and event is :latched
 
-  // The verdict names the highest-priority source that was pending, and the next cycle starts
-  // afresh.
-  claim if result is some(cycle) {
-    names_highest(cycle.verdict, old @pending) and @phase is :awake and @pending.is_empty()
+  // A resume gets a verdict, and so does the first latch during entry, but nothing else does.
+  claim (result is not none) == (resumes or aborts)
+  claim if aborts { result is some(cycle) and cycle.verdict == :abort(source) }
+
+  // A resume names the highest-priority source that was pending, and the next cycle starts afresh.
+  claim if resumes {
+    result is some(cycle)
+      and names_highest(cycle.verdict, old @pending)
+      and @phase is :awake
+      and @pending.is_empty()
   }
 
-  // Each verdict is added to the history, which doesn't change in any other way.
-  claim @history == if result is some(cycle) { old @history + [cycle] } else { old @history }
+  // Entry begins with the host's notice, and lasts until it announces a later step.
+  claim if old @phase is :awake | :aborting and announces(event, :suspending, next) {
+    @phase is :entering(_)
+  }
 
-  // Until then, a source is pending from when it latches until it's cleared.
-  claim if result is none {
+  claim if is_in_entry(old self) and not is_in_entry(self) {
+    announces(event, :suspended, (old self).current_cycle())
+      or announces(event, :resumed, (old self).current_cycle())
+  }
+
+  // The board falls asleep when an entry finishes with no latch, and at no other time.
+  claim if old @phase is not :asleep(_) {
+    (@phase is :asleep(_)) == (old @phase is :entering(_) and announces(event, :suspended, next))
+  }
+
+  // Every latch during entry is recorded in an abort.
+  claim if is_in_entry(old self) and event is :latched {
+    @history.last() is some(cycle) and cycle.verdict is :abort(_) and cycle.sources.has(source)
+  }
+
+  // Only a latch outside entry makes a source pending, so no other can become a wake reason. It
+  // stays pending until its controller's next report or a resume.
+  claim if not resumes {
     every other: Source {
       @pending.has(other)
         == if other == source and event is not :notice(_) {
-          event is :latched
+          event is :latched and not is_in_entry(old self)
         } else {
           (old @pending).has(other)
         }
     }
   }
 
+  // Each verdict is added to the history. The only other change is a further source for an abort.
+  claim if result is some(cycle) {
+    @history == old @history + [cycle]
+  } else if old @phase is :aborting and event is :latched {
+    @history.size == next - 1 and every at, was in old @history {
+      @history[at].verdict == was.verdict
+        and every each in was.sources { @history[at].sources.has(each) }
+    }
+  } else {
+    @history == old @history
+  }
+
   match event {
-    :latched => @pending.add(source)
+    :latched => return @latch(source, now)
     :cleared => @pending.swap_remove(source)
-    :notice(notice) => if @timing(notice) is :due { return @take_next_step(now) }
+    :notice(notice) => if @timing(notice) is :due { return @take_step(notice.step, now) }
   }
 
   none
 }
 
-fn Board.take_next_step(edit self, now: Moment) -> Cycle? {
+fn Board.latch(edit self, source: Source, now: Moment) -> Cycle? {
+  match @phase {
+    :awake | :asleep(_) => @pending.add(source)
+    :entering(began) => return @abort(source, began, now)
+    :aborting => {
+      @pending.swap_remove(source)
+      @history[@history.size - 1].sources.push_unique(source)
+    }
+  }
+
+  none
+}
+
+// The step has to be due.
+fn Board.take_step(edit self, step: Step, now: Moment) -> Cycle? {
   match @phase {
     :awake => @phase = :entering(now)
     :entering(began) => @phase = :asleep(began)
+    :aborting => @phase = if step is :suspending { :entering(now) } else { :awake }
     :asleep(began) => return @wake(began, now)
   }
 
   none
 }
 
+fn Board.abort(edit self, source: Source, began: Moment, now: Moment) -> Cycle {
+  cycle = Cycle {
+    number: @history.size + 1,
+    verdict: :abort(source),
+    sources: [source],
+    began,
+    ended: now,
+  }
+
+  @history.push(cycle)
+  @pending.swap_remove(source)
+  @phase = :aborting
+  cycle
+}
+
 fn Board.wake(edit self, began: Moment, now: Moment) -> Cycle {
   sources = @pending.keys().sorted()
   verdict: Verdict = if sources.first() is some(highest) { :wake(highest) } else { :unknown_wake }
-  cycle = Cycle { number: @current_cycle(), verdict, sources, began, ended: now }
+  cycle = Cycle { number: @history.size + 1, verdict, sources, began, ended: now }
   @history.push(cycle)
   @pending = Set()
   @phase = :awake

@@ -37,6 +37,20 @@ test "each controller that has been heard from is told the wake reason, once" {
   })
 }
 
+test "a latch during entry aborts the suspend at once, and is logged" {
+  with_server(() => {
+    since = checkpoint()
+    accept("power", "suspending power 1 1")
+    accept("lid", "pending lid 1")
+    for name in ["power", "lid"] { expect receive(name) == "verdict {name} cycle=1 abort=lid\n" }
+
+    expect send("power", "suspended power 2 1") == "ok power 2 cycle=1 abort=lid\n"
+    expect send("power", "resumed power 3 1") == "ok power 3 cycle=1 abort=lid\n"
+    expect receive("lid") == ""
+    expect since.log_lines() == [`warn: suspend aborted source="lid" cycle=1`]
+  })
+}
+
 test "a late copy of a report doesn't explain a later wake, which is logged as unknown" {
   with_server(() => {
     since = checkpoint()

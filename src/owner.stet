@@ -43,8 +43,11 @@ fn Owner.announcements(self, cycle: Cycle) -> List<Datagram> {
 }
 
 fn Owner.log(self, cycle: Cycle) {
+  numbers: [(LogLine, Int)] = [("cycle", cycle.number)]
   match cycle.verdict {
     :wake(_) => {}
-    :unknown_wake => logging.log(:warn, "unknown wake", numbers: [("cycle", cycle.number)])
+    :unknown_wake => logging.log(:warn, "unknown wake", numbers: numbers)
+    :abort(source) =>
+      logging.log(:warn, "suspend aborted", [("source", "{@roster.name(source)}")], numbers)
   }
 }

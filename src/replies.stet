@@ -7,6 +7,7 @@ import ./roster { Roster }
 table phase_name(phase: Phase) -> Str {
   :awake       => "awake"
   :entering(_) => "entering"
+  :aborting    => "aborting"
   :asleep(_)   => "asleep"
 }
 
@@ -18,6 +19,7 @@ fn verdict_fields(roster: Roster, cycle: Cycle) -> Text {
   match cycle.verdict {
     :wake(source) => "cycle={cycle.number} wake={roster.name(source)}"
     :unknown_wake => "cycle={cycle.number} wake=unknown"
+    :abort(source) => "cycle={cycle.number} abort={roster.name(source)}"
   }
 }
 
