@@ -13,9 +13,10 @@ const host: Host = "127.0.0.1"
 
 // Names the reason for each of a simulated board's wakes.
 data Options is cli.Cli {
-  priority: Text,  // the controllers, highest priority first, as in power,lid,timer
-  port: net.Port,  // where controllers send their datagrams
-}
+  priority: Text,        // the controllers, highest priority first, as in power,lid,timer
+  port: net.Port,        // where controllers send their datagrams
+  query_port: net.Port,  // where engineers send their queries
+} where port != query_port, "--port and --query-port have to differ"
 
 // The exit code is 2 for a bad option, and 1 for any other failure.
 fn main() -> u8 {
@@ -25,11 +26,12 @@ fn main() -> u8 {
   }
 
   _serving = serving.begin()
-  socket = net.listen_udp(host, options.port)
+  controllers = net.listen_udp(host, options.port)
+  engineers = net.listen_udp(host, options.query_port)
   Console.line("ready")
   was_told_to_stop = tasks.cancel_when(
     () => {
-      sockets.serve(roster, socket)
+      sockets.serve(roster, controllers, engineers)
       tasks.is_canceled()
     },
     () => { _ = Signal.wait_for_term() },

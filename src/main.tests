@@ -1,16 +1,22 @@
 // These tests run the real main on a simulated network and clock.
-import server/scenarios { checkpoint, run_command, send_sigterm, udp_connect_to, write_bytes }
+import time
+import server/scenarios { wait, checkpoint, run_command, send_sigterm, udp_connect_to, write_bytes }
 
 with scenarios
 
 const controllers = ["power", "lid", "timer"]
 
-// Each controller gets a socket of its own name.
+// Each controller gets a socket of its own name, and so does "engineer".
 fn with_server(scenario: fn()) {
-  scenarios.run(main, settings: ["--priority", "power,lid,timer", "--port", "8090"], () => {
-    for name in controllers { udp_connect_to(name, 8090) }
-    scenario()
-  })
+  scenarios.run(
+    main,
+    settings: ["--priority", "power,lid,timer", "--port", "8090", "--query-port", "8091"],
+    () => {
+      for name in controllers { udp_connect_to(name, 8090) }
+      udp_connect_to("engineer", 8091)
+      scenario()
+    },
+  )
 }
 
 // Sends a datagram, unless it's empty, and returns the next one that arrives, or "" if none does.
@@ -99,6 +105,53 @@ test "each controller's duplicated and reordered reports are ignored" {
   })
 }
 
+// Returns the lines of the answer to a query, without their times.
+fn ask(query: Str) -> List<Text> {
+  send("engineer", query).lines().map(line => line.cut_text(" began=").0)
+}
+
+test "an engineer can follow the board, and search its history" {
+  with_server(() => {
+    expect ask("history") == ["end"]
+    accept("power", "suspending power 1 1")
+    accept("timer", "pending timer 1")
+    accept("lid", "pending lid 1")
+    expect ask("status") == ["cycle=1 phase=aborting pending="]
+    expect receive("power") == "verdict power cycle=1 abort=timer\n"
+    expect receive("timer") == "verdict timer cycle=1 abort=timer\n"
+    accept("power", "suspending power 2 2")
+    accept("power", "suspended power 3 2")
+    accept("timer", "pending timer 2")
+    accept("lid", "pending lid 2")
+    expect ask("status") == ["cycle=2 phase=asleep pending=lid,timer"]
+    accept("power", "resumed power 4 2")
+
+    abort = "cycle=1 abort=timer sources=timer,lid"
+    expect ask("history source=timer") == ["cycle=2 wake=lid sources=lid,timer", abort, "end"]
+    expect ask("history kind=abort") == [abort, "end"]
+    expect ask("history source=power") == ["end"]
+    expect ask("history kind=nap") == ["error malformed"]
+  })
+}
+
+fn time_in(field: Str, key: Str) -> Moment {
+  time.parse(field.trim_prefix(key)) else panic("not a time")
+}
+
+test "the history says when a cycle began and ended" {
+  with_server(() => {
+    start = Moment.from_ms(checkpoint().at)
+    accept("power", "suspending power 1 1")
+    accept("power", "suspended power 2 1")
+    wait(60s)
+    accept("power", "resumed power 3 1")
+    [_, _, _, began, ended, "end"] =
+      send("engineer", "history").words().list()[..] else panic("not one cycle")
+    expect 0s <= time_in(began, "began=") - start < 1s
+    expect 60s <= time_in(ended, "ended=") - start < 61s
+  })
+}
+
 test "a bad request gets an error, and any other datagram gets no reply" {
   with_server(() => {
     expect send("lid", "pending lid one") == "error malformed\n"
@@ -111,7 +164,7 @@ test "a bad request gets an error, and any other datagram gets no reply" {
 
 test "a bad priority list stops the server from starting" {
   scenarios.run(main, autostart: false, () => {
-    result = run_command("--priority lid,lid --port 8090")
+    result = run_command("--priority lid,lid --port 8090 --query-port 8091")
     expect result.exit_code == 2 and result.stderr.contains("twice")
   })
 }

@@ -4,13 +4,14 @@ import net
 import server/mailbox
 import ./arbiter { Arbiter, Message }
 import ./board { Cycle, Source }
+import ./history
 import ./replies
+import ./requests { Query, Request }
 import ./roster { Roster }
 
-pub data Request { sender: net.Peer, message: Message }
 pub data Datagram { to: net.Peer, text: Text }
 
-pub shared port Inbox = mailbox.Mailbox<Request, List<Datagram>>
+pub shared port Inbox = mailbox.Mailbox<(net.Peer, Request), List<Datagram>>
 
 type Owner {
   roster: Roster,
@@ -22,7 +23,17 @@ type Owner {
 // Serves the inbox until this task is canceled.
 pub fn run(roster: Roster) {
   var owner = Owner { roster }
-  mailbox.serve(Inbox, request => owner.receive(request.sender, request.message))
+  mailbox.serve(Inbox, ((sender, request)) => match request {
+    :message(message) => owner.receive(sender, message)
+    :query(query) => [Datagram { to: sender, text: owner.answer(query) }]
+  })
+}
+
+fn Owner.answer(self, query: Query) -> Text {
+  match query {
+    :status => replies.status(@roster, @arbiter.board)
+    :history(search) => replies.history_page(@roster, history.find(@arbiter.board.history, search))
+  }
 }
 
 fn Owner.receive(edit self, sender: net.Peer, message: Message) -> List<Datagram> {

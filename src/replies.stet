@@ -1,6 +1,7 @@
 // Writes the datagrams that the server sends. README.md describes the format.
 import ./arbiter { Message, Rejection }
 import ./board { Board, Cycle, Phase, Source }
+import ./history { Page }
 import ./requests { ParseError }
 import ./roster { Roster }
 
@@ -49,6 +50,24 @@ pub fn rejected(roster: Roster, board: Board, message: Message, rejection: Rejec
 
 pub fn verdict(roster: Roster, to: Source, cycle: Cycle) -> Text {
   "verdict {roster.name(to)} {verdict_fields(roster, cycle)}\n"
+}
+
+fn names(roster: Roster, sources: [Source]) -> Text {
+  sources.map(source => roster.name(source)).join(",")
+}
+
+pub fn status(roster: Roster, board: Board) -> Text {
+  "{position_fields(board)} pending={names(roster, board.pending.keys().sorted())}\n"
+}
+
+pub fn history_page(roster: Roster, page: Page) -> Text {
+  var text = ""
+  for cycle in page.cycles {
+    text.add("{verdict_fields(roster, cycle)} sources={names(roster, cycle.sources)}")
+    text.add(" began={cycle.began} ended={cycle.ended}\n")
+  }
+
+  text + if page.more_before is some(number) { "more before={number}\n" } else { "end\n" }
 }
 
 // A foreign datagram gets no reply, since two servers that answered each other's errors would never

@@ -1,9 +1,13 @@
 // Parses the datagrams that the server receives. README.md describes the format.
 import ./arbiter { Message }
 import ./board { CycleNumber, Event, Notice, Step }
+import ./history { Kind, Search }
 import ./roster { Roster }
 
 pub const max_size = 512
+
+pub type Query = status | history(Search)
+pub type Request = message(Message) | query(Query)
 
 // A `foreign` datagram doesn't begin with any request's word.
 pub type ParseError = foreign | malformed | unknown_controller
@@ -34,4 +38,31 @@ pub fn parse_message(roster: Roster, datagram: [u8]) -> Message fails ParseError
   sequence = words[2].to_u64() else fail :malformed
   source = roster.find(words[1]) else fail :unknown_controller
   Message { source, sequence, event }
+}
+
+pub fn parse_query(roster: Roster, datagram: [u8]) -> Query fails ParseError {
+  words = words_of(datagram)
+  match words {
+    ["status"] => :status
+    ["status", ..] => fail :malformed
+    ["history", ..] => :history(parse_search(roster, words[1..]))
+    else => fail :foreign
+  }
+}
+
+fn parse_search(roster: Roster, filters: [Str]) -> Search fails ParseError {
+  var search = Search {}
+  for filter in filters {
+    (key, rest) = filter.cut('=')
+    value = rest else fail :malformed
+    match key {
+      "kind" if search.kind is none => search.kind = Kind.from_name(value) else fail :malformed
+      "source" if search.source is none =>
+        search.source = roster.find(value) else fail :unknown_controller
+      "before" if search.before is none => search.before = parse_cycle(value)
+      else => fail :malformed
+    }
+  }
+
+  search
 }

@@ -26,3 +26,20 @@ test "no datagram makes the parser panic" (step: Step, rest: List<u8>) {
   roster = Roster.parse("power,lid")
   _ = parse_message(roster, concat([each("", "pending ", "{step.name} lid "), rest])) catch _ {}
 }
+
+fn query(text: Str) -> Query { parse_query(Roster.parse("power,lid"), text) }
+
+expect query("status\n") == :status
+expect query("history") == :history(Search {})
+
+expect query("history before=9 source=lid kind=abort")
+  == :history(Search { kind: :abort, source: 1, before: 9 })
+
+expect query("history source=radio") fails :unknown_controller
+expect query(each("", "end", "cycle=1 phase=awake pending=", "pending lid 1")) fails :foreign
+
+test "a filter that's mistyped or repeated isn't skipped" {
+  filters = each("abort", "kind=", "kind=aborts", "from=1", "before=0", "kind=wake kind=abort")
+  expect query("history {filters}") fails :malformed
+  expect query("status {filters}") fails :malformed
+}

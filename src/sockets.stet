@@ -2,21 +2,26 @@
 import net
 import tasks
 import server/mailbox
-import ./owner { Datagram, Inbox, Request }
+import ./owner { Datagram, Inbox }
 import ./replies
-import ./requests
+import ./requests { ParseError, Request }
 import ./roster { Roster }
 
-// Runs the server until this task is canceled or the socket fails.
-pub fn serve(roster: Roster, socket: net.Socket) {
+// Runs the server until this task is canceled or a socket fails. Engineers have a socket of their
+// own, so that their queries can't fill the controllers' one and cost a report its place.
+pub fn serve(roster: Roster, controllers: net.Socket, engineers: net.Socket) {
   with Inbox = mailbox.new() {
-    tasks.cancel_when(() => relay(roster, socket), () => owner.run(roster))
+    _ = tasks.race(
+      () => owner.run(roster),
+      () => relay(controllers, bytes => :message(requests.parse_message(roster, bytes))),
+      () => relay(engineers, bytes => :query(requests.parse_query(roster, bytes))),
+    )
   }
 }
 
 // Passes on one datagram at a time. With a task for each, a report could be overtaken on its way to
 // the owner.
-fn relay(roster: Roster, socket: net.Socket) {
+fn relay(socket: net.Socket, parse: fn([u8]) -> Request fails ParseError) {
   loop {
     var bytes = List<u8>()
     sender = match Udp.receive(socket, edit bytes, requests.max_size) {
@@ -25,13 +30,13 @@ fn relay(roster: Roster, socket: net.Socket) {
       :closed | :canceled | :malformed => return
     }
 
-    message = requests.parse_message(roster, bytes) catch error {
+    request = parse(bytes) catch error {
       if replies.unparsed(error) is some(text) { send(socket, Datagram { to: sender, text }) }
       continue
     }
 
     // The call only fails once the server is stopping.
-    datagrams = mailbox.call(Inbox, Request { sender, message }) catch _ { return }
+    datagrams = mailbox.call(Inbox, (sender, request)) catch _ { return }
     for datagram in datagrams { send(socket, datagram) }
   }
 }
