@@ -7,6 +7,9 @@ import ./replies
 import ./requests { ParseError, Request }
 import ./roster { Roster }
 
+// A receive starts again after this long, so one that's stuck can't leave the server deaf.
+const receive_timeout = 10s
+
 // Runs the server until this task is canceled or a socket fails. Engineers have a socket of their
 // own, so that their queries can't fill the controllers' one and cost a report its place.
 pub fn serve(roster: Roster, controllers: net.Socket, engineers: net.Socket) {
@@ -24,7 +27,9 @@ pub fn serve(roster: Roster, controllers: net.Socket, engineers: net.Socket) {
 fn relay(socket: net.Socket, parse: fn([u8]) -> Request fails ParseError) {
   loop {
     var bytes = List<u8>()
-    sender = match Udp.receive(socket, edit bytes, requests.max_size) {
+    received =
+      tasks.limit_waits(receive_timeout, () => Udp.receive(socket, edit bytes, requests.max_size))
+    sender = match received {
       :ok(_, peer) => peer
       :refused | :timed_out => continue
       :closed | :canceled | :malformed => return
