@@ -9,7 +9,7 @@ pub data Message { source: Source, sequence: Sequence, event: Event }
 
 // Why a message changed nothing. An early notice doesn't use up its sequence number, so the notice
 // that it overtook still counts, and it can then be sent again as it was.
-pub type Rejection = stale(last: Sequence) | early
+pub type Rejection = stale(last: Sequence) | early | history_full
 
 pub type Arbiter {
   pub readonly board: Board = Board.new(),
@@ -26,14 +26,19 @@ spec fn is_newer(arbiter: Arbiter, message: Message) -> Bool {
   }
 }
 
-// Returns the cycle that this message gave a verdict, if any.
-pub fn Arbiter.receive(edit self, message: Message, now: Moment) -> Cycle? fails Rejection {
+// Returns the cycle that this message gave a verdict, if any. Without `has_room` no new cycle
+// begins, since the history has to keep every one.
+pub fn Arbiter.receive(edit self, message: Message, now: Moment, has_room: Bool) -> Cycle?
+    fails Rejection {
   // A duplicated or reordered message is rejected, and a rejected message changes nothing.
   claim if not is_newer(old self, message) { fails }
   claim if fails { identical(self, old self) }
 
-  // A newer report is always accepted.
+  // A newer report is always accepted, and so is a newer notice if it's in turn and there's room.
   claim if is_newer(old self, message) and message.event is not :notice(_) { succeeds }
+  claim if is_newer(old self, message) and has_room and message.event is :notice(notice) {
+    succeeds == ((old @board).timing(notice) is not :early)
+  }
 
   // An accepted message sets its own controller's number, and no other's.
   claim if succeeds {
@@ -50,7 +55,12 @@ pub fn Arbiter.receive(edit self, message: Message, now: Moment) -> Cycle? fails
     fail :stale(last)
   }
 
-  if message.event is :notice(notice) and @board.timing(notice) is :early { fail :early }
+  if message.event is :notice(notice) {
+    timing = @board.timing(notice)
+    if timing is :early { fail :early }
+    if timing is :due and notice.step is :suspending and not has_room { fail :history_full }
+  }
+
   @last_accepted[message.source] = message.sequence
   @board.apply(message.source, message.event, now)
 }

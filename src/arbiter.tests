@@ -82,17 +82,37 @@ fn Model.message_for(self, move: Move) -> Message {
 test "the arbiter agrees with a plain model" (rounds: List<[Move; 8]>) {
   var arbiter = Arbiter.new(), model = Model {}
   for source in [Source(0), 1, 2] {
-    _ = arbiter.receive(Message { source, sequence: 10, event: :cleared }, Clock.now())
+    _ = arbiter.receive(
+      Message { source, sequence: 10, event: :cleared },
+      Clock.now(),
+      has_room: true,
+    )
   }
 
   for moves in rounds {
     for move in moves {
       message = model.message_for(move)
       var was_accepted = true
-      _ = arbiter.receive(message, Clock.now()) catch _ { was_accepted = false }
+      _ = arbiter.receive(message, Clock.now(), has_room: true) catch _ { was_accepted = false }
       expect was_accepted == model.receive(message)
       expect arbiter.board.history.map(cycle => (cycle.verdict, cycle.sources)) == model.history
       expect arbiter.board.current_cycle() == model.cycle()
     }
   }
+}
+
+fn notice_message(sequence: Sequence, step: Step, cycle: Int) -> Message {
+  Message { source: 0, sequence, event: :notice(Notice { step, cycle }) }
+}
+
+test "without room, a cycle that's under way finishes, but no other begins" {
+  var arbiter = Arbiter.new()
+  for at, step in [Step.suspending, :suspending, :suspended, :resumed] {
+    _ = arbiter.receive(notice_message(Sequence(at), step, 1), Clock.now(), has_room: at == 0)
+  }
+
+  expect arbiter.board.history.size == 1
+  next = notice_message(9, :suspending, 2)
+  expect arbiter.receive(next, Clock.now(), has_room: false) fails :history_full
+  expect arbiter.receive(next, Clock.now(), has_room: true) is none
 }

@@ -1,6 +1,7 @@
 // The one task that holds the state. It takes requests in order of arrival, and says what to send.
 import logging
 import net
+import server/config
 import server/mailbox
 import ./arbiter { Arbiter, Message }
 import ./board { Cycle, Source }
@@ -8,6 +9,9 @@ import ./history
 import ./replies
 import ./requests { Query, Request }
 import ./roster { Roster }
+
+// The history grows by moving to a list of twice the size, which takes this much for each cycle.
+const growth_bytes_per_cycle = 128
 
 pub data Datagram { to: net.Peer, text: Text }
 
@@ -37,7 +41,8 @@ fn Owner.answer(self, query: Query) -> Text {
 }
 
 fn Owner.receive(edit self, sender: net.Peer, message: Message) -> List<Datagram> {
-  decided = @arbiter.receive(message, Clock.now()) catch rejection {
+  has_room = config.has_memory_for_growth(@arbiter.board.history.size * growth_bytes_per_cycle)
+  decided = @arbiter.receive(message, Clock.now(), has_room) catch rejection {
     text = replies.rejected(@roster, @arbiter.board, message, rejection)
     return [Datagram { to: sender, text }]
   }
