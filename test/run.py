@@ -1,0 +1,95 @@
+#!/usr/bin/env python3
+"""Runs the built server on real sockets, with the largest roster and then with little memory."""
+import contextlib
+import itertools
+import os
+import socket
+import subprocess
+
+PORT = int(os.environ["PORT"])
+QUERY_PORT = PORT + 1
+sequence = itertools.count(1)
+
+
+@contextlib.contextmanager
+def server(names, **env):
+    command = [os.environ["PROGRAM"], "--priority", ",".join(names)]
+    command += ["--port", str(PORT), "--query-port", str(QUERY_PORT)]
+    process = subprocess.Popen(command, stdout=subprocess.PIPE, env={**os.environ, **env})
+    try:
+        assert process.stdout.readline() == b"ready\n"
+        yield
+        process.terminate()
+        assert process.wait(10) == 0
+    finally:
+        process.kill()
+
+
+def connect(port):
+    client = socket.socket(socket.AF_INET, socket.SOCK_DGRAM)
+    client.settimeout(10)
+    client.connect(("127.0.0.1", port))
+    return client
+
+
+def receive(client):
+    return client.recv(65536).decode()
+
+
+def ask(client, text):
+    client.send(text.encode())
+    return receive(client)
+
+
+def report(client, verb, name, cycle=""):
+    return ask(client, f"{verb} {name} {next(sequence)} {cycle}")
+
+
+def accept(client, verb, name, cycle=""):
+    answer = report(client, verb, name, cycle)
+    assert answer.startswith(f"ok {name} "), answer
+
+
+def largest_roster():
+    names = [f"{place:032}" for place in range(128)]
+    clients = {name: connect(PORT) for name in names}
+    host = names[-1]
+    with server(names):
+        for cycle in range(1, 12):
+            accept(clients[host], "suspending", host, cycle)
+            accept(clients[host], "suspended", host, cycle)
+            for name in reversed(names):
+                accept(clients[name], "pending", name)
+            accept(clients[host], "resumed", host, cycle)
+            for name in names:
+                assert receive(clients[name]) == f"verdict {name} cycle={cycle} wake={names[0]}\n"
+
+        *lines, last = ask(connect(QUERY_PORT), "history").splitlines()
+        assert [line.split()[:3] for line in lines] == [
+            [f"cycle={cycle}", f"wake={names[0]}", "sources=" + ",".join(names)]
+            for cycle in range(11, 1, -1)
+        ]
+        assert last == "more before=2"
+
+
+def full_history():
+    lid, engineer = connect(PORT), connect(QUERY_PORT)
+    with server(["lid"], STET_MEMORY="16M"):
+        for cycle in range(1, 1_000_000):
+            answer = report(lid, "suspending", "lid", cycle)
+            if not answer.startswith("ok "):
+                break
+            accept(lid, "suspended", "lid", cycle)
+            accept(lid, "pending", "lid")
+            accept(lid, "resumed", "lid", cycle)
+            assert receive(lid) == f"verdict lid cycle={cycle} wake=lid\n"
+
+        print("full at cycle", cycle)
+        assert answer.startswith("full lid ") and cycle > 10_000, (answer, cycle)
+        assert ask(engineer, "status") == f"cycle={cycle} phase=awake pending=\n"
+        assert ask(engineer, "history").startswith(f"cycle={cycle - 1} wake=lid ")
+        assert ask(engineer, "history before=2").startswith("cycle=1 wake=lid ")
+
+
+largest_roster()
+full_history()
