@@ -107,20 +107,22 @@ pub fn Board.apply(edit self, source: Source, event: Event, now: Moment) -> Cycl
       and @pending.is_empty()
   }
 
-  // Entry begins with the host's notice, and lasts until it announces a later step.
-  claim if old @phase is :awake | :aborting and announces(event, :suspending, next) {
-    @phase is :entering(_)
-  }
+  // Entry begins with the host's notice, and lasts until it announces a later step of that cycle.
+  spec current = if old @phase is :aborting { next - 1 } else { next }
+  spec begins_entry = old @phase is :awake | :aborting and announces(event, :suspending, next)
+  spec ends_entry = announces(event, :suspended, current)
+    or (old @phase is :aborting and announces(event, :resumed, current))
 
-  claim if is_in_entry(old self) and not is_in_entry(self) {
-    announces(event, :suspended, (old self).current_cycle())
-      or announces(event, :resumed, (old self).current_cycle())
-  }
+  claim if begins_entry { @phase is :entering(_) }
+  claim is_in_entry(self) == (begins_entry or (is_in_entry(old self) and not ends_entry))
 
-  // The board falls asleep when an entry finishes with no latch, and at no other time.
-  claim if old @phase is not :asleep(_) {
-    (@phase is :asleep(_)) == (old @phase is :entering(_) and announces(event, :suspended, next))
-  }
+  // The board is asleep from the end of an entry that had no latch until its resume.
+  claim (@phase is :asleep(_))
+    == if old @phase is :asleep(_) {
+      not resumes
+    } else {
+      old @phase is :entering(_) and ends_entry
+    }
 
   // Every latch during entry is recorded in an abort.
   claim if is_in_entry(old self) and event is :latched {
