@@ -19,3 +19,15 @@
 4. A datagram whose sequence number isn't newer than the last one accepted from its controller changes
    nothing.
 5. The history has every cycle, once, and a cycle's verdict never changes.
+
+## Other rules
+- A source that was pending before entry began doesn't abort the suspend, and stays pending through
+  another source's abort. If it's reported again during entry, that's a new latch, and an abort.
+- Clearing a source doesn't undo its abort.
+- A resume clears every pending source, and not just the reason.
+- A notice of a step that has already been taken is accepted, and changes only its controller's sequence
+  number and address.
+- An `early` or `full` notice doesn't use up its sequence number.
+- The log names only the first source of an abort.
+- A query with an unknown or repeated filter is an error.
+- The exit code is 0 after SIGTERM, 2 for a bad option, and 1 for any other failure.
