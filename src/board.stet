@@ -43,6 +43,16 @@ pub type Board {
   claim every at, cycle in @history { cycle.number == at + 1 }
   claim if @phase is :aborting { @history.last()?.verdict is some(:abort(_)) }
 
+  // A search by source finds every cycle that it woke or aborted, and never an unknown wake.
+  claim every cycle in @history { lists_its_reason(cycle) }
+
+spec fn lists_its_reason(cycle: Cycle) -> Bool {
+  match cycle.verdict {
+    :wake(source) | :abort(source) => cycle.sources.first() == source
+    :unknown_wake => cycle.sources.is_empty()
+  }
+}
+
 pub fn Board.new() -> Board { Board {} }
 
 // The cycle that's under way, or the next one if the board is awake.
@@ -89,6 +99,25 @@ spec fn names_highest(verdict: Verdict, pending: Set<Source>) -> Bool {
   }
 }
 
+spec fn lists_by_priority(sources: [Source], pending: Set<Source>) -> Bool {
+  (every source in pending { sources.has(source) })
+    and (every source in sources { pending.has(source) })
+    and every at in 1..sources.size { sources[at - 1] < sources[at] }
+}
+
+// Whether two records of a cycle differ at most in their sources.
+spec fn is_same_outcome(was: Cycle, now: Cycle) -> Bool {
+  now.number == was.number
+    and now.verdict == was.verdict
+    and now.began == was.began
+    and now.ended == was.ended
+}
+
+spec fn gains_source(was: Cycle, now: Cycle, source: Source) -> Bool {
+  is_same_outcome(was, now)
+    and now.sources == if was.sources.has(source) { was.sources } else { was.sources + [source] }
+}
+
 // Returns the cycle that this event gave a verdict, if any. A notice that isn't due does nothing.
 pub fn Board.apply(edit self, source: Source, event: Event, now: Moment) -> Cycle? {
   spec next = (old @history).size + 1
@@ -106,6 +135,13 @@ pub fn Board.apply(edit self, source: Source, event: Event, now: Moment) -> Cycl
       and @phase is :awake
       and @pending.is_empty()
   }
+
+  // A wake's sources are exactly those that were pending, each once, in order of priority.
+  claim if resumes and result is some(cycle) { lists_by_priority(cycle.sources, old @pending) }
+
+  // An abort's sources are just those that latched during its entry: the first one here, and any
+  // others by the last claim below.
+  claim if aborts and result is some(cycle) { cycle.sources == [source] }
 
   // Entry begins with the host's notice, and lasts until it announces a later step of that cycle.
   spec current = if old @phase is :aborting { next - 1 } else { next }
@@ -147,8 +183,11 @@ pub fn Board.apply(edit self, source: Source, event: Event, now: Moment) -> Cycl
     @history == old @history + [cycle]
   } else if old @phase is :aborting and event is :latched {
     @history.size == next - 1 and every at, was in old @history {
-      @history[at].verdict == was.verdict
-        and every each in was.sources { @history[at].sources.has(each) }
+      if was.number == current {
+        gains_source(was, @history[at], source)
+      } else {
+        @history[at] == was
+      }
     }
   } else {
     @history == old @history
