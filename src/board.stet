@@ -46,6 +46,13 @@ pub type Board {
   // A search by source finds every cycle that it woke or aborted, and never an unknown wake.
   claim every cycle in @history { lists_its_reason(cycle) }
 
+  // No method, even one that's added later, drops a cycle or changes its verdict or its times.
+  claim every method { keeps_outcomes(old @history, @history) }
+
+spec fn keeps_outcomes(was: [Cycle], now: [Cycle]) -> Bool {
+  was.size <= now.size and every at, cycle in was { is_same_outcome(cycle, now[at]) }
+}
+
 spec fn lists_its_reason(cycle: Cycle) -> Bool {
   match cycle.verdict {
     :wake(source) | :abort(source) => cycle.sources.first() == source
@@ -149,7 +156,7 @@ pub fn Board.apply(edit self, source: Source, event: Event, now: Moment) -> Cycl
   spec ends_entry = announces(event, :suspended, current)
     or (old @phase is :aborting and announces(event, :resumed, current))
 
-  claim if begins_entry { @phase is :entering(_) }
+  claim if begins_entry { @phase == :entering(now) }
   claim is_in_entry(self) == (begins_entry or (is_in_entry(old self) and not ends_entry))
 
   // The board is asleep from the end of an entry that had no latch until its resume.
@@ -159,6 +166,15 @@ pub fn Board.apply(edit self, source: Source, event: Event, now: Moment) -> Cycl
     } else {
       old @phase is :entering(_) and ends_entry
     }
+
+  // A cycle lasts from the start of its entry until its verdict.
+  claim if old @phase is :entering(began) | :asleep(began) {
+    if result is some(cycle) {
+      cycle.began == began and cycle.ended == now
+    } else {
+      @phase is :entering(kept) | :asleep(kept) and kept == began
+    }
+  }
 
   // Every latch during entry is recorded in an abort.
   claim if is_in_entry(old self) and event is :latched {
