@@ -1,7 +1,7 @@
 // Decides which of the controllers' messages reach the board.
 must not panic
 
-import ./board { Board, Cycle, Event, Source }
+import ./board { Board, Cycle, Event, Source, begins_cycle, continues_cycle, skips_ahead }
 
 pub type Sequence = u64
 
@@ -30,15 +30,30 @@ spec fn is_newer(arbiter: Arbiter, message: Message) -> Bool {
 // begins, since the history has to keep every one.
 pub fn Arbiter.receive(edit self, message: Message, now: Moment, has_room: Bool) -> Cycle?
     fails Rejection {
+  spec is_new = is_newer(old self, message)
+
   // A duplicated or reordered message is rejected, and a rejected message changes nothing.
-  claim if not is_newer(old self, message) { fails }
+  claim if not is_new {
+    fails :stale(last) and (old @last_accepted).get(message.source) == last
+  }
+
   claim if fails { identical(self, old self) }
 
-  // A newer report is always accepted, and so is a newer notice if it's in turn and there's room.
-  claim if is_newer(old self, message) and message.event is not :notice(_) { succeeds }
-  claim if is_newer(old self, message) and has_room and message.event is :notice(notice) {
-    succeeds == ((old @board).timing(notice) is not :early)
+  // A newer message is accepted, unless it's a notice that's out of turn, or that would begin a
+  // cycle when there's no room for one.
+  claim if is_new {
+    if message.event is :notice(notice) and skips_ahead(old @board, notice) {
+      fails :early
+    } else if begins_cycle(old @board, message.event) and not has_room {
+      fails :history_full
+    } else {
+      succeeds
+    }
   }
+
+  // However short memory is, no report is lost, and a cycle that's under way can finish.
+  claim if is_new and message.event is not :notice(_) { succeeds }
+  claim if is_new and continues_cycle(old @board, message.event) { succeeds }
 
   // An accepted message sets its own controller's number, and no other's.
   claim if succeeds {

@@ -116,3 +116,19 @@ test "without room, a cycle that's under way finishes, but no other begins" {
   expect arbiter.receive(next, Clock.now(), has_room: false) fails :history_full
   expect arbiter.receive(next, Clock.now(), has_room: true) is none
 }
+
+test "without room, an aborted cycle still takes latches and ends, but isn't retried" {
+  var arbiter = Arbiter.new()
+  _ = arbiter.receive(notice_message(1, :suspending, 1), Clock.now(), has_room: true)
+  for source in [Source(2), 1] {
+    latch = Message { source, sequence: 1, event: :latched }
+    _ = arbiter.receive(latch, Clock.now(), has_room: false)
+  }
+
+  retry = notice_message(2, :suspending, 2)
+  expect arbiter.receive(retry, Clock.now(), has_room: false) fails :history_full
+  leave = notice_message(2, each(Step.suspended, Step.resumed), 1)
+  expect arbiter.receive(leave, Clock.now(), has_room: false) is none
+  expect arbiter.board.phase is :awake
+  expect arbiter.board.history.map(cycle => cycle.sources) == [[2, 1]]
+}

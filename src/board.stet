@@ -82,7 +82,39 @@ table timing_in_cycle(phase: Phase, step: Step) -> Timing {
   :asleep(_)   | _           => :past
 }
 
+// Whether the event starts the host's next attempt to suspend.
+pub spec fn begins_cycle(board: Board, event: Event) -> Bool {
+  board.phase is :awake | :aborting and announces(event, :suspending, board.history.size + 1)
+}
+
+// Whether the event is a next step of the cycle that's under way.
+pub spec fn continues_cycle(board: Board, event: Event) -> Bool {
+  decided = board.history.size
+  match board.phase {
+    :awake => false
+    :entering(_) => announces(event, :suspended, decided + 1)
+    :asleep(_) => announces(event, :resumed, decided + 1)
+    :aborting => announces(event, :suspended, decided) or announces(event, :resumed, decided)
+  }
+}
+
+// Whether the notice skips a step or a cycle.
+pub spec fn skips_ahead(board: Board, notice: Notice) -> Bool {
+  furthest: Step = match board.phase {
+    :awake | :aborting => :suspending
+    :entering(_) => :suspended
+    :asleep(_) => :resumed
+  }
+
+  undecided = board.history.size + 1
+  notice.cycle > undecided or (notice.cycle == undecided and Int(notice.step) > Int(furthest))
+}
+
 pub fn Board.timing(self, notice: Notice) -> Timing {
+  claim (result is :due)
+    == (begins_cycle(self, :notice(notice)) or continues_cycle(self, :notice(notice)))
+  claim (result is :early) == skips_ahead(self, notice)
+
   current = @current_cycle()
   if notice.cycle < current { return :past }
   if notice.cycle == current { return timing_in_cycle(@phase, notice.step) }
@@ -152,7 +184,7 @@ pub fn Board.apply(edit self, source: Source, event: Event, now: Moment) -> Cycl
 
   // Entry begins with the host's notice, and lasts until it announces a later step of that cycle.
   spec current = if old @phase is :aborting { next - 1 } else { next }
-  spec begins_entry = old @phase is :awake | :aborting and announces(event, :suspending, next)
+  spec begins_entry = begins_cycle(old self, event)
   spec ends_entry = announces(event, :suspended, current)
     or (old @phase is :aborting and announces(event, :resumed, current))
 
