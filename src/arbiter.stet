@@ -1,7 +1,7 @@
 // Decides which of the controllers' messages reach the board.
 must not panic
 
-import ./board { Board, Cycle, Event, Source, begins_cycle, continues_cycle, skips_ahead }
+import ./board { Board, Cycle, Event, Source }
 
 pub type Sequence = u64
 
@@ -42,9 +42,9 @@ pub fn Arbiter.receive(edit self, message: Message, now: Moment, has_room: Bool)
   // A newer message is accepted, unless it's a notice that's out of turn, or that would begin a
   // cycle when there's no room for one.
   claim if is_new {
-    if message.event is :notice(notice) and skips_ahead(old @board, notice) {
+    if message.event is :notice(notice) and board.skips_ahead(old @board, notice) {
       fails :early
-    } else if begins_cycle(old @board, message.event) and not has_room {
+    } else if board.begins_cycle(old @board, message.event) and not has_room {
       fails :history_full
     } else {
       succeeds
@@ -53,7 +53,26 @@ pub fn Arbiter.receive(edit self, message: Message, now: Moment, has_room: Bool)
 
   // However short memory is, no report is lost, and a cycle that's under way can finish.
   claim if is_new and message.event is not :notice(_) { succeeds }
-  claim if is_new and continues_cycle(old @board, message.event) { succeeds }
+  claim if is_new and board.continues_cycle(old @board, message.event) { succeeds }
+
+  // An accepted message does just what Board.apply claims, and its verdict is the one returned.
+  claim if succeeds {
+    identical((@board, result), (old @board).after(message.source, message.event, now))
+  }
+
+  // So a resume is never left without its reason, nor a latch during entry without its abort.
+  spec next = (old @board.history).size + 1
+  spec resumes = old @board.phase is :asleep(_) and board.announces(message.event, :resumed, next)
+  spec aborts = old @board.phase is :entering(_) and message.event is :latched
+  claim (succeeds and result is not none) == (is_new and (resumes or aborts))
+  claim if succeeds and result is some(cycle) {
+    @board.history == old @board.history + [cycle]
+      and if resumes {
+        board.names_highest(cycle.verdict, old @board.pending)
+      } else {
+        cycle.verdict == :abort(message.source)
+      }
+  }
 
   // An accepted message sets its own controller's number, and no other's.
   claim if succeeds {

@@ -124,13 +124,13 @@ pub fn Board.timing(self, notice: Notice) -> Timing {
   if is_retry { :due } else { :early }
 }
 
-spec fn announces(event: Event, step: Step, cycle: Int) -> Bool {
+pub spec fn announces(event: Event, step: Step, cycle: Int) -> Bool {
   event is :notice(notice) and notice.step == step and notice.cycle == cycle
 }
 
 spec fn is_in_entry(board: Board) -> Bool { board.phase is :entering(_) | :aborting }
 
-spec fn names_highest(verdict: Verdict, pending: Set<Source>) -> Bool {
+pub spec fn names_highest(verdict: Verdict, pending: Set<Source>) -> Bool {
   match verdict {
     :wake(reason) => pending.has(reason) and every other in pending { reason <= other }
     :unknown_wake => pending.is_empty()
@@ -248,6 +248,14 @@ pub fn Board.apply(edit self, source: Source, event: Event, now: Moment) -> Cycl
   }
 
   none
+}
+
+// The board and the verdict that `apply` leaves. It's for claims, which can't make a call that
+// edits.
+pub fn Board.after(self, source: Source, event: Event, now: Moment) -> (Board, Cycle?) {
+  var board = copy self
+  decided = board.apply(source, event, now)
+  (board, decided)
 }
 
 fn Board.latch(edit self, source: Source, now: Moment) -> Cycle? {
