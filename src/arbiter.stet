@@ -18,7 +18,11 @@ pub type Arbiter {
 
 pub fn Arbiter.new() -> Arbiter { Arbiter {} }
 
-spec fn is_newer(arbiter: Arbiter, message: Message) -> Bool {
+pub spec fn has_heard_from(arbiter: Arbiter, source: Source) -> Bool {
+  arbiter.last_accepted.has(source)
+}
+
+pub spec fn is_newer(arbiter: Arbiter, message: Message) -> Bool {
   if arbiter.last_accepted.get(message.source) is some(last) {
     message.sequence > last
   } else {

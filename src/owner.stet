@@ -3,7 +3,7 @@ import logging
 import net
 import server/config
 import server/mailbox
-import ./arbiter { Arbiter, Message }
+import ./arbiter { Arbiter, Message, has_heard_from, is_newer }
 import ./board { Cycle, Source }
 import ./history
 import ./replies
@@ -23,6 +23,8 @@ type Owner {
   // where each controller's last accepted message came from
   addresses: Map<Source, net.Peer> = Map(),
 }
+  // Every controller that has had a message accepted can be told a verdict, and no other is.
+  claim every source: Source { @addresses.has(source) == has_heard_from(@arbiter, source) }
 
 // Serves the inbox until this task is canceled.
 pub fn run(roster: Roster) {
@@ -40,7 +42,46 @@ fn Owner.answer(self, query: Query) -> Text {
   }
 }
 
+spec fn has_accepted(was: Owner, now: Owner, message: Message) -> Bool {
+  is_newer(was.arbiter, message) and not is_newer(now.arbiter, message)
+}
+
 fn Owner.receive(edit self, sender: net.Peer, message: Message) -> List<Datagram> {
+  // A stale message changes nothing, so it can't divert a controller's verdicts.
+  spec is_new = is_newer(old @arbiter, message)
+  claim if not is_new { identical(self, old self) }
+
+  // Each message goes to the arbiter once, as it came. Only a newer notice may still be refused.
+  claim has_accepted(old self, self, message) == (Arbiter.receive returned _)
+  claim Arbiter.receive.calls.size == 1
+  claim before Arbiter.receive(_, passed, now, has_room) {
+    passed == message
+      and last Clock.now returned now
+      and last config.has_memory_for_growth returned has_room
+  }
+
+  claim if is_new and message.event is not :notice(_) { has_accepted(old self, self, message) }
+  claim if has_accepted(old self, self, message) {
+    last Clock.now returned now
+      and identical(
+        @arbiter.board,
+        (old @arbiter.board).after(message.source, message.event, now).0,
+      )
+  } else {
+    identical(self, old self)
+  }
+
+  // An accepted message moves its own controller's address, and no other's.
+  claim if has_accepted(old self, self, message) {
+    every source: Source {
+      if source == message.source {
+        @addresses.get(source) == sender
+      } else {
+        @addresses.get(source) == (old @addresses).get(source)
+      }
+    }
+  }
+
   has_room = config.has_memory_for_growth(@arbiter.board.history.size * growth_bytes_per_cycle)
   decided = @arbiter.receive(message, Clock.now(), has_room) catch rejection {
     text = replies.rejected(@roster, @arbiter.board, message, rejection)
