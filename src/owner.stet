@@ -26,6 +26,9 @@ type Owner {
   // Every controller that has had a message accepted can be told a verdict, and no other is.
   claim every source: Source { @addresses.has(source) == has_heard_from(@arbiter, source) }
 
+  // The priorities and the names never change.
+  claim every method { identical(@roster, old @roster) }
+
 // Serves the inbox until this task is canceled.
 pub fn run(roster: Roster) {
   var owner = Owner { roster }
@@ -44,6 +47,14 @@ fn Owner.answer(self, query: Query) -> Text {
 
 spec fn has_accepted(was: Owner, now: Owner, message: Message) -> Bool {
   is_newer(was.arbiter, message) and not is_newer(now.arbiter, message)
+}
+
+spec fn tells_everyone(owner: Owner, datagrams: [Datagram], cycle: Cycle) -> Bool {
+  datagrams.size == owner.addresses.size and every at, entry in owner.addresses.entry_list() {
+    datagrams[at].to == entry.value
+      and datagrams[at].text.starts_with("verdict {owner.roster.name(entry.key)} ")
+      and replies.tells_verdict(datagrams[at].text, owner.roster, cycle)
+  }
 }
 
 fn Owner.receive(edit self, sender: net.Peer, message: Message) -> List<Datagram> {
@@ -80,6 +91,21 @@ fn Owner.receive(edit self, sender: net.Peer, message: Message) -> List<Datagram
         @addresses.get(source) == (old @addresses).get(source)
       }
     }
+  }
+
+  // The sender is answered first. If that's about a decided cycle, it has the recorded verdict.
+  claim result.size >= 1 and result[0].to == sender
+  claim if (has_accepted(old self, self, message) or not is_new)
+      and message.event is :notice(notice)
+      and @arbiter.board.history.get(notice.cycle - 1) is some(cycle) {
+    replies.tells_verdict(result[0].text, @roster, cycle)
+  }
+
+  // Each new verdict goes to every controller once, as it was recorded. Nothing else is sent.
+  claim if @arbiter.board.history.get((old @arbiter.board.history).size) is some(cycle) {
+    tells_everyone(self, result[1..], cycle)
+  } else {
+    result.size == 1
   }
 
   has_room = config.has_memory_for_growth(@arbiter.board.history.size * growth_bytes_per_cycle)

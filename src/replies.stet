@@ -16,6 +16,15 @@ fn position_fields(board: Board) -> Text {
   "cycle={board.current_cycle()} phase={phase_name(board.phase)}"
 }
 
+// Whether a datagram ends with a cycle's number and verdict, in the words that README.md gives.
+pub spec fn tells_verdict(text: Str, roster: Roster, cycle: Cycle) -> Bool {
+  match cycle.verdict {
+    :wake(source) => text.ends_with(" cycle={cycle.number} wake={roster.name(source)}\n")
+    :unknown_wake => text.ends_with(" cycle={cycle.number} wake=unknown\n")
+    :abort(source) => text.ends_with(" cycle={cycle.number} abort={roster.name(source)}\n")
+  }
+}
+
 fn verdict_fields(roster: Roster, cycle: Cycle) -> Text {
   match cycle.verdict {
     :wake(source) => "cycle={cycle.number} wake={roster.name(source)}"
@@ -37,10 +46,20 @@ fn subject(roster: Roster, message: Message) -> Text {
 }
 
 pub fn accepted(roster: Roster, board: Board, message: Message) -> Text {
+  claim if message.event is :notice(notice) and board.history.get(notice.cycle - 1) is some(cycle) {
+    tells_verdict(result, roster, cycle)
+  }
+
   "ok {subject(roster, message)}{repeated_verdict(roster, board, message)}\n"
 }
 
 pub fn rejected(roster: Roster, board: Board, message: Message, rejection: Rejection) -> Text {
+  claim if rejection is :stale(_)
+      and message.event is :notice(notice)
+      and board.history.get(notice.cycle - 1) is some(cycle) {
+    tells_verdict(result, roster, cycle)
+  }
+
   about = subject(roster, message)
   match rejection {
     :stale(last) => "ignored {about} last={last}{repeated_verdict(roster, board, message)}\n"
@@ -50,6 +69,8 @@ pub fn rejected(roster: Roster, board: Board, message: Message, rejection: Rejec
 }
 
 pub fn verdict(roster: Roster, to: Source, cycle: Cycle) -> Text {
+  claim tells_verdict(result, roster, cycle)
+
   "verdict {roster.name(to)} {verdict_fields(roster, cycle)}\n"
 }
 
