@@ -1,4 +1,6 @@
 // Finds cycles in the history for an engineer, newest first and a page at a time.
+must not panic
+
 import ./board { Cycle, CycleNumber, Source, Verdict }
 
 // A page fits in one datagram even if each of its cycles lists the largest roster.
@@ -25,7 +27,42 @@ fn Search.matches(self, cycle: Cycle) -> Bool {
   if @source is some(source) { cycle.sources.has(source) } else { true }
 }
 
+// Whether a cycle passes the `kind` and `source` filters, as README.md describes them.
+spec fn is_wanted(search: Search, cycle: Cycle) -> Bool {
+  has_kind = match search.kind {
+    none => true
+    some(:wake) => cycle.verdict is :wake(_)
+    some(:unknown) => cycle.verdict is :unknown_wake
+    some(:abort) => cycle.verdict is :abort(_)
+  }
+
+  has_kind and (search.source is none or any source in cycle.sources { search.source == source })
+}
+
 pub fn find(history: [Cycle], search: Search) -> Page {
+  proved require every at, cycle in history { cycle.number == at + 1 }
+
+  // A page has just the wanted cycles from where the search began to where the next page begins.
+  spec end = if search.before is some(number) {
+    min(number - 1, history.size)
+  } else {
+    history.size
+  }
+
+  claim if result.more_before is some(number) {
+    1 < number <= end
+      and result.cycles
+        == history[number - 1..end].filter(cycle => is_wanted(search, cycle)).reversed()
+  } else {
+    result.cycles == history[..end].filter(cycle => is_wanted(search, cycle)).reversed()
+  }
+
+  // A page ends early only when it's full, or after a long search.
+  claim result.cycles.size <= 10
+  claim if result.more_before is some(number) {
+    result.cycles.size == 10 or end - (number - 1) == max_examined
+  }
+
   candidates = if search.before is some(number) { history.first_items(number - 1) } else { history }
   var cycles = List<Cycle>()
   for at, cycle in reverse candidates {
