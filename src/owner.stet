@@ -52,7 +52,8 @@ spec fn has_accepted(was: Owner, now: Owner, message: Message) -> Bool {
 spec fn tells_everyone(owner: Owner, datagrams: [Datagram], cycle: Cycle) -> Bool {
   datagrams.size == owner.addresses.size and every at, entry in owner.addresses.entry_list() {
     datagrams[at].to == entry.value
-      and datagrams[at].text.starts_with("verdict {owner.roster.name(entry.key)} ")
+      and owner.roster.names.get(entry.key) is some(name)
+      and datagrams[at].text.starts_with("verdict {name} ")
       and replies.tells_verdict(datagrams[at].text, owner.roster, cycle)
   }
 }

@@ -19,9 +19,11 @@ fn position_fields(board: Board) -> Text {
 // Whether a datagram ends with a cycle's number and verdict, in the words that README.md gives.
 pub spec fn tells_verdict(text: Str, roster: Roster, cycle: Cycle) -> Bool {
   match cycle.verdict {
-    :wake(source) => text.ends_with(" cycle={cycle.number} wake={roster.name(source)}\n")
+    :wake(source) => roster.names.get(source) is some(name)
+      and text.ends_with(" cycle={cycle.number} wake={name}\n")
     :unknown_wake => text.ends_with(" cycle={cycle.number} wake=unknown\n")
-    :abort(source) => text.ends_with(" cycle={cycle.number} abort={roster.name(source)}\n")
+    :abort(source) => roster.names.get(source) is some(name)
+      and text.ends_with(" cycle={cycle.number} abort={name}\n")
   }
 }
 

@@ -22,7 +22,26 @@ fn parse_cycle(digits: Str) -> CycleNumber fails ParseError {
   CycleNumber.of(number) else fail :malformed
 }
 
+// Whether these words are that message, in the format that README.md gives.
+spec fn spells(words: [[u8]], roster: Roster, message: Message) -> Bool {
+  words.size >= 3
+    and message.source < roster.names.size
+    and words[1] == roster.names[message.source].bytes
+    and words[2].to_u64() == message.sequence
+    and match message.event {
+      :latched => words.size == 3 and words[0] == "pending"
+      :cleared => words.size == 3 and words[0] == "clear"
+      :notice(notice) => words.size == 4
+        and words[0] == notice.step.name
+        and words[3].parse_digits(10) == notice.cycle
+    }
+}
+
 pub fn parse_message(roster: Roster, datagram: [u8]) -> Message fails ParseError {
+  // A message is never taken for another controller's, or given another number or meaning.
+  claim if succeeds { spells(datagram.word_list(), roster, result) }
+  claim never panics
+
   words = words_of(datagram)
   verb = words.first() else fail :foreign
   event: Event = match verb {
@@ -41,6 +60,8 @@ pub fn parse_message(roster: Roster, datagram: [u8]) -> Message fails ParseError
 }
 
 pub fn parse_query(roster: Roster, datagram: [u8]) -> Query fails ParseError {
+  claim never panics
+
   words = words_of(datagram)
   match words {
     ["status"] => :status

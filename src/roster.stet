@@ -4,7 +4,9 @@ import ./board { Source }
 const max_controllers = 128
 const max_name_size = 32
 
-pub type Roster { names: List<Text> } where names.size <= max_controllers
+pub type Roster { pub readonly names: List<Text> } where names.size <= max_controllers
+  // A name in a verdict stands for one controller.
+  claim every at, name in @names { name != "unknown" and not @names[..at].has(name) }
 
 pub type RosterError = empty | too_many | bad_name(Text) | repeated(Text)
 
@@ -28,6 +30,12 @@ fn is_name(name: Str) -> Bool {
 
 // Reads a list such as "power,lid,timer".
 pub fn Roster.parse(list: Str) -> Roster fails RosterError {
+  // The priorities are the operator's, in the order given.
+  claim if succeeds {
+    result.names.size == list.parts(',').size
+      and every at, name in list.parts(',') { result.names[at].bytes == name }
+  }
+
   if list.is_empty() { fail :empty }
   var names = List<Text>()
   for name in list.split(',') {
@@ -40,6 +48,11 @@ pub fn Roster.parse(list: Str) -> Roster fails RosterError {
   Roster { names }
 }
 
-pub fn Roster.find(self, name: Str) -> Source? { Source(try @names.find(name)) }
+pub fn Roster.find(self, name: Str) -> Source? {
+  claim (result is not none) == @names.has(name)
+  claim if result is some(source) { source < @names.size and @names[source] == name }
+
+  Source(try @names.find(name))
+}
 
 pub fn Roster.name(self, source: Source) -> Str { @names[source] }
