@@ -1,6 +1,9 @@
 // These tests run the real main on a simulated network and clock.
 import time
 import server/scenarios { wait, checkpoint, run_command, send_sigterm, udp_connect_to, write_bytes }
+import ./arbiter { Message }
+import ./board { Source }
+import ./model { Controller, Model, Move }
 
 with scenarios
 
@@ -175,5 +178,123 @@ test "a shutdown is prompt and clean" {
     since = checkpoint()
     send_sigterm()
     expect since.exit_codes() == [0] and checkpoint().at - since.at < 1000
+  })
+}
+
+// What README.md says that the server sends and logs. An address is the name of a socket.
+type Protocol {
+  rules: Model = Model {},
+  addresses: List<Text> = ["power", "lid", "timer"],
+  log: List<Text> = [],
+}
+
+fn datagram_for(message: Message) -> Text {
+  subject = "{controllers[message.source]} {message.sequence}"
+  match message.event {
+    :latched => "pending {subject}"
+    :cleared => "clear {subject}"
+    :notice(notice) => "{notice.step.name} {subject} {notice.cycle}"
+  }
+}
+
+fn names(sources: [Source]) -> Text { sources.map(source => controllers[source]).join(",") }
+
+fn Protocol.verdict(self, cycle: Int) -> Text {
+  match @rules.history[cycle - 1].0 {
+    :wake(source) => "cycle={cycle} wake={controllers[source]}"
+    :unknown_wake => "cycle={cycle} wake=unknown"
+    :abort(source) => "cycle={cycle} abort={controllers[source]}"
+  }
+}
+
+fn Protocol.position(self) -> Text {
+  phases = ["awake", if @rules.is_aborted() { "aborting" } else { "entering" }, "asleep"]
+  "cycle={@rules.cycle()} phase={phases[@rules.steps_taken % 3]}"
+}
+
+fn Protocol.status(self) -> Text {
+  "{@position()} pending={names([Source(0), 1, 2].filter(source => @rules.pending[source]))}"
+}
+
+fn Protocol.newest_page(self) -> List<Text> {
+  size = @rules.history.size
+  lines = List.filled_by(min(size, 10), at => {
+    "{@verdict(size - at)} sources={names(@rules.history[size - at - 1].1)}"
+  })
+
+  lines + [if size > 10 { "more before={size - 9}" } else { "end" }]
+}
+
+// Returns each datagram that the message brings, after its address.
+fn Protocol.receive(edit self, sender: Str, message: Message) -> List<(Text, Text)> {
+  subject = "{controllers[message.source]} {message.sequence}"
+  last = @rules.last[message.source]
+  next = @rules.history.size + 1
+  was_accepted = @rules.receive(message)
+  repeated = if message.event is :notice(notice) and notice.cycle <= @rules.history.size {
+    " {@verdict(notice.cycle)}"
+  } else {
+    ""
+  }
+
+  if message.sequence <= last {
+    return [(sender, "ignored {subject} last={last}{repeated}\n")]
+  }
+
+  if not was_accepted { return [(sender, "early {subject} {@position()}\n")] }
+
+  @addresses[message.source] = sender
+  var sent: List<(Text, Text)> = [(sender, "ok {subject}{repeated}\n")]
+  (verdict, _) = @rules.history.get(next - 1) else return sent
+  for at, name in controllers {
+    sent.push((@addresses[at], "verdict {name} {@verdict(next)}\n"))
+  }
+
+  match verdict {
+    :wake(_) => {}
+    :unknown_wake => @log.push("warn: unknown wake cycle={next}")
+    :abort(source) =>
+      @log.push("warn: suspend aborted source=\"{controllers[source]}\" cycle={next}")
+  }
+
+  sent
+}
+
+// Sends a datagram, and returns all that then arrive anywhere, each after its address.
+fn exchange(sender: Str, text: Str) -> List<(Text, Text)> {
+  var arrived: List<(Text, Text)> = [(sender, send(sender, text))]
+  for socket in controllers {
+    loop {
+      datagram = receive(socket)
+      if datagram.is_empty() { break }
+      arrived.push((socket, datagram))
+    }
+  }
+
+  arrived
+}
+
+// Each move comes from any of the three sockets, so controllers move about and share addresses.
+type Rounds = List<[(Controller, Move); 8]> where it.size <= 8
+
+test "every datagram, query and log line agrees with a plain model" (rounds: Rounds) {
+  with_server(() => {
+    since = checkpoint()
+    var protocol = Protocol {}
+    for name in controllers { accept(name, "clear {name} 10") }
+
+    for moves in rounds {
+      for (socket, move) in moves {
+        sender = controllers[socket]
+        message = protocol.rules.message_for(move)
+        expect exchange(sender, datagram_for(message)).sorted()
+          == protocol.receive(sender, message).sorted()
+        expect ask("status") == [protocol.status()]
+      }
+
+      expect ask("history") == protocol.newest_page()
+    }
+
+    expect since.log_lines() == protocol.log
   })
 }
