@@ -298,3 +298,39 @@ test "every datagram, query and log line agrees with a plain model" (rounds: Rou
     expect since.log_lines() == protocol.log
   })
 }
+
+test "an engineer can page through a long history" {
+  with_server(() => {
+    // Each attempt is aborted, and the host goes straight on to the next.
+    for cycle in 1..=11 {
+      for text in ["suspending lid {2 * cycle} {cycle}", "pending lid {2 * cycle + 1}"] {
+        _ = exchange("lid", text)
+      }
+    }
+
+    lines = List.filled_by(11, at => "cycle={11 - at} abort=lid sources=lid")
+    expect ask("history") == lines[..10] + ["more before=2"]
+    expect ask("history before=2") == [lines[10], "end"]
+  })
+}
+
+test "each port ignores what's meant for the other" {
+  with_server(() => {
+    expect send("engineer", "pending lid 1") == ""
+    expect send("lid", "status") == ""
+    expect ask("status") == ["cycle=1 phase=awake pending="]
+    expect send("lid", "pending lid 1") == "ok lid 1\n"
+  })
+}
+
+test "a bad option stops the server from starting, and says why" {
+  (options, reason) = each(
+    ("--priority lid,unknown --port 8090 --query-port 8091", "can't be a controller's name"),
+    ("--priority lid --port 8090 --query-port 8090", "have to differ"),
+    ("--port 8090 --query-port 8091", "--priority"),
+  )
+  scenarios.run(main, autostart: false, () => {
+    result = run_command(options)
+    expect result.exit_code == 2 and result.stderr.contains(reason)
+  })
+}

@@ -11,11 +11,16 @@ QUERY_PORT = PORT + 1
 sequence = itertools.count(1)
 
 
+def command(names):
+    ports = ["--port", str(PORT), "--query-port", str(QUERY_PORT)]
+    return [os.environ["PROGRAM"], "--priority", ",".join(names), *ports]
+
+
 @contextlib.contextmanager
-def server(names, **env):
-    command = [os.environ["PROGRAM"], "--priority", ",".join(names)]
-    command += ["--port", str(PORT), "--query-port", str(QUERY_PORT)]
-    process = subprocess.Popen(command, stdout=subprocess.PIPE, env={**os.environ, **env})
+def server(names, log=None, **env):
+    process = subprocess.Popen(
+        command(names), stdout=subprocess.PIPE, stderr=log, env={**os.environ, **env}
+    )
     try:
         assert process.stdout.readline() == b"ready\n"
         yield
@@ -91,5 +96,34 @@ def full_history():
         assert ask(engineer, "history before=2").startswith("cycle=1 wake=lid ")
 
 
+def full_during_abort():
+    """Memory runs short with a cycle under way. Nobody reads the log, which mustn't hold it up."""
+    lid, timer, engineer = connect(PORT), connect(PORT), connect(QUERY_PORT)
+    with server(["lid", "timer"], log=subprocess.PIPE, STET_MEMORY="16M"):
+        for cycle in range(1, 1_000_000):
+            answer = report(lid, "suspending", "lid", cycle)
+            if not answer.startswith("ok "):
+                break
+            accept(lid, "pending", "lid")
+            assert receive(lid) == f"verdict lid cycle={cycle} abort=lid\n"
+
+        assert answer.startswith("full lid ") and cycle > 10_000, (answer, cycle)
+        last = cycle - 1
+        assert ask(engineer, "status") == f"cycle={last} phase=aborting pending=\n"
+        assert ask(timer, "pending timer 1") == "ok timer 1\n"
+        assert ask(timer, f"suspended timer 2 {last}") == f"ok timer 2 cycle={last} abort=lid\n"
+        assert ask(engineer, "status") == f"cycle={cycle} phase=awake pending=\n"
+        assert ask(engineer, "history").startswith(f"cycle={last} abort=lid sources=lid,timer ")
+
+
+def port_in_use():
+    with server(["lid"]):
+        second = subprocess.run(command(["lid"]), capture_output=True, timeout=10)
+        assert (second.returncode, second.stdout) == (1, b""), second
+        accept(connect(PORT), "pending", "lid")
+
+
 largest_roster()
 full_history()
+full_during_abort()
+port_in_use()
