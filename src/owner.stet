@@ -4,7 +4,7 @@ import net
 import server/config
 import server/mailbox
 import ./arbiter { Arbiter, Message, has_heard_from, is_newer }
-import ./board { Cycle, Source }
+import ./board { Cycle, Source, begins_cycle, continues_cycle }
 import ./history
 import ./replies
 import ./requests { Query, Request }
@@ -100,6 +100,17 @@ fn Owner.receive(edit self, sender: net.Peer, message: Message) -> List<Datagram
       and message.event is :notice(notice)
       and @arbiter.board.history.get(notice.cycle - 1) is some(cycle) {
     replies.tells_verdict(result[0].text, @roster, cycle)
+  }
+
+  // The answer's first word is true, since it tells a controller whether to send the message again.
+  claim result[0].text.starts_with("ok ") == has_accepted(old self, self, message)
+  claim result[0].text.starts_with("ignored ") == not is_new
+  claim if result[0].text.starts_with("full ") {
+    begins_cycle(old @arbiter.board, message.event) and config.has_memory_for_growth returned false
+  }
+
+  claim if is_new and continues_cycle(old @arbiter.board, message.event) {
+    result[0].text.starts_with("ok ")
   }
 
   // Each new verdict goes to every controller once, as it was recorded. Nothing else is sent.
