@@ -15,6 +15,15 @@ pub type Arbiter {
   pub readonly board: Board = Board.new(),
   last_accepted: Map<Source, Sequence> = Map(),
 }
+  claim every method { forgets_nothing(old self, self) }
+
+// No verdict is lost, and no sequence number goes back, so a stale message stays stale for good.
+pub spec fn forgets_nothing(was: Arbiter, now: Arbiter) -> Bool {
+  board.keeps_outcomes(was.board.history, now.board.history)
+    and every source, last in was.last_accepted {
+      now.last_accepted.get(source) is some(kept) and kept >= last
+    }
+}
 
 pub fn Arbiter.new() -> Arbiter { Arbiter {} }
 

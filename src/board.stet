@@ -49,7 +49,7 @@ pub type Board {
   // No method, even one that's added later, drops a cycle or changes its verdict or its times.
   claim every method { keeps_outcomes(old @history, @history) }
 
-spec fn keeps_outcomes(was: [Cycle], now: [Cycle]) -> Bool {
+pub spec fn keeps_outcomes(was: [Cycle], now: [Cycle]) -> Bool {
   was.size <= now.size and every at, cycle in was { is_same_outcome(cycle, now[at]) }
 }
 

@@ -3,7 +3,7 @@ import logging
 import net
 import server/config
 import server/mailbox
-import ./arbiter { Arbiter, Message, has_heard_from, is_newer }
+import ./arbiter { Arbiter, Message, forgets_nothing, has_heard_from, is_newer }
 import ./board { Cycle, Source, begins_cycle, continues_cycle }
 import ./history
 import ./replies
@@ -26,8 +26,10 @@ type Owner {
   // Every controller that has had a message accepted can be told a verdict, and no other is.
   claim every source: Source { @addresses.has(source) == has_heard_from(@arbiter, source) }
 
-  // The priorities and the names never change.
-  claim every method { identical(@roster, old @roster) }
+  // The priorities and the names never change, and the arbiter is never swapped for a fresh one.
+  claim every method {
+    identical(@roster, old @roster) and forgets_nothing(old @arbiter, @arbiter)
+  }
 
 // Serves the inbox until this task is canceled.
 pub fn run(roster: Roster) {
