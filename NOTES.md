@@ -17,8 +17,12 @@
 3. A source that latched during suspend entry is recorded as an abort, and that latch is never a wake
    reason.
 4. A datagram whose sequence number isn't newer than the last one accepted from its controller changes
-   nothing.
+   nothing, not even where that controller's verdicts are sent.
 5. The history has every cycle, once, and a cycle's verdict never changes.
+6. A wake's sources are exactly those that were pending, and an abort's are exactly those that latched
+   during its entry.
+7. When memory is short, only a notice that would begin a cycle is refused for it. A cycle that's under
+   way can finish.
 
 ## Other rules
 - A source that was pending before entry began doesn't abort the suspend, and stays pending through

@@ -55,10 +55,21 @@ These go to the query port.
 The history is kept in memory, and a restart empties it. Each 100 MB holds about 300,000 cycles, and `STET_MEMORY=2G` sets the limit.
 
 ## What's proved
-These are proved of the code that decides (src/board.stet and src/arbiter.stet), which also can't panic:
-- A resume from sleep gets exactly one reason. It's the highest-priority source that was pending, or unknown if none was.
-- A latch during suspend entry is recorded in an abort and leaves its source not pending, so the source can't be a wake reason unless it latches again.
-- A message whose sequence number isn't newer changes neither the board nor any sequence number. A newer report is always accepted.
-- The history has every verdict, once and in order, and a verdict never changes.
+These are proved of every message, from when the owner takes it until it has written the datagrams to send (`Owner.receive` in src/owner.stet):
+- A resume from sleep gets exactly one reason. It's the highest-priority source that was pending, or unknown if none was. The cycle's `sources` are exactly those that were pending, in order of priority.
+- A latch during suspend entry is recorded in an abort and leaves its source not pending, so the source can't be a wake reason unless it latches again. An abort's `sources` are only those that latched during its entry.
+- For each verdict, one datagram is addressed to each controller that has had a message accepted, at the address of its latest. They all give the verdict that's in the history, and so does every `ok` or `ignored` that answers a notice about that cycle.
+- A message whose sequence number isn't newer is answered `ignored`. It doesn't change the board, a sequence number or an address, and nor does a notice that's refused.
+- The answer is `ok` just when the message was accepted. A newer report always is, and so is a newer notice of the next step of a cycle that's under way, however short memory is. `full` only answers a notice that would begin a cycle, and only when the memory check said that there's no room.
+- The history has every verdict, once and in order, and a cycle's verdict and times never change.
 
-The rest is only tested: reading datagrams and the priority list, passing each accepted message to the board, wording and addressing the replies, searching the history, logging, and running short of memory. The tests compare the rules with a plain model, run several controllers at once on a simulated network that loses, repeats and delays datagrams, and run the built server at its largest sizes.
+These are proved of the steps on either side:
+- If the priority list is accepted, its names keep their order and are all different. If a controller's datagram is accepted by the parser, the message has the controller, number and meaning that it spells. That valid ones are accepted is only tested.
+- A search returns just the cycles that match, newest first and at most ten to a page, and following `more before=N` skips none and repeats none. Reading its filters and wording its page are only tested.
+- Parsing a datagram, deciding a verdict and searching the history can't panic.
+
+The proofs are about calls that return, so they don't show that the process has the memory to finish one. Whether the memory check leaves enough is only tested. So are the sockets and the mailbox, which carry datagrams to and from the owner, the rest of each answer's words, `status`, logging and the exit codes. The network may still lose a verdict.
+
+That a source has a name in the priority list is checked at run time, whenever a reply is worded. Only a bug could fail that check, and it would stop the server.
+
+The tests compare the rules, and the whole server's datagrams and log, with a plain model. They also run several controllers at once on a simulated network that loses, repeats and delays datagrams, and run the built server with the largest roster and until its memory is full.
