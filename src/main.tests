@@ -165,6 +165,24 @@ test "a bad request gets an error, and any other datagram gets no reply" {
   })
 }
 
+test "a request with a byte that isn't UTF-8 still gets its error" {
+  (socket, start, end, answer) = each(
+    ("lid", "pending lid 1", "", "error malformed\n"),
+    ("lid", "suspending lid 1 1 ", "", "error malformed\n"),
+    ("lid", "pending l", "d 1", "error unknown-controller\n"),
+    ("lid", "pending", " lid 1", ""),
+    ("engineer", "status ", "", "error malformed\n"),
+    ("engineer", "history kind=", "", "error malformed\n"),
+    ("engineer", "history source=l", "d", "error unknown-controller\n"),
+    ("engineer", "history", "", ""),
+  )
+  with_server(() => {
+    datagram = concat([start, [0xe9], end])
+    expect write_bytes(socket, datagram, 100ms).bytes().utf8_lossy() == answer
+    expect ask("status") == ["cycle=1 phase=awake pending="]
+  })
+}
+
 test "a bad priority list stops the server from starting" {
   scenarios.run(main, autostart: false, () => {
     result = run_command("--priority lid,lid --port 8090 --query-port 8091")
