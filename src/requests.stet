@@ -22,6 +22,19 @@ fn parse_cycle(digits: Str) -> CycleNumber fails ParseError {
   CycleNumber.of(number) else fail :malformed
 }
 
+spec fn begins_message(datagram: [u8]) -> Bool {
+  datagram.word_list().first() is some(verb)
+    and (verb == "pending"
+      or verb == "clear"
+      or verb == "suspending"
+      or verb == "suspended"
+      or verb == "resumed")
+}
+
+spec fn begins_query(datagram: [u8]) -> Bool {
+  datagram.word_list().first() is some(verb) and (verb == "status" or verb == "history")
+}
+
 // Whether these words are that message, in the format that README.md gives.
 spec fn spells(words: [[u8]], roster: Roster, message: Message) -> Bool {
   words.size >= 3
@@ -40,6 +53,9 @@ spec fn spells(words: [[u8]], roster: Roster, message: Message) -> Bool {
 pub fn parse_message(roster: Roster, datagram: [u8]) -> Message fails ParseError {
   // A message is never taken for another controller's, or given another number or meaning.
   claim if succeeds { spells(datagram.word_list(), roster, result) }
+
+  // Only a foreign datagram goes unanswered, so the first word alone decides that.
+  claim (fails :foreign) == not begins_message(datagram)
   claim never panics
 
   words = words_of(datagram)
@@ -60,6 +76,7 @@ pub fn parse_message(roster: Roster, datagram: [u8]) -> Message fails ParseError
 }
 
 pub fn parse_query(roster: Roster, datagram: [u8]) -> Query fails ParseError {
+  claim (fails :foreign) == not begins_query(datagram)
   claim never panics
 
   words = words_of(datagram)
