@@ -1,6 +1,6 @@
 // Parses the datagrams that the server receives. README.md describes the format.
 import ./arbiter { Message }
-import ./board { CycleNumber, Event, Notice, Step }
+import ./board { CycleNumber, Event, Notice, Source, Step }
 import ./history { Kind, Search }
 import ./roster { Roster }
 
@@ -12,14 +12,14 @@ pub type Request = message(Message) | query(Query)
 // A `foreign` datagram doesn't begin with any request's word.
 pub type ParseError = foreign | malformed | unknown_controller
 
-fn words_of(datagram: [u8]) -> List<Str> fails ParseError {
-  text = datagram.utf8() else fail :foreign
-  text.words().list()
-}
-
-fn parse_cycle(digits: Str) -> CycleNumber fails ParseError {
+fn parse_cycle(digits: [u8]) -> CycleNumber fails ParseError {
   number = digits.parse_digits(10) else fail :malformed
   CycleNumber.of(number) else fail :malformed
+}
+
+fn parse_source(roster: Roster, name: [u8]) -> Source fails ParseError {
+  text = name.utf8() else fail :unknown_controller
+  roster.find(text) else fail :unknown_controller
 }
 
 spec fn begins_message(datagram: [u8]) -> Bool {
@@ -58,20 +58,20 @@ pub fn parse_message(roster: Roster, datagram: [u8]) -> Message fails ParseError
   claim (fails :foreign) == not begins_message(datagram)
   claim never panics
 
-  words = words_of(datagram)
+  words = datagram.words().list()
   verb = words.first() else fail :foreign
   event: Event = match verb {
     "pending" => :latched
     "clear" => :cleared
     else => {
-      step = Step.from_name(verb) else fail :foreign
+      step = Step.all.first_where(known => verb == known.name) else fail :foreign
       :notice(Notice { step, cycle: parse_cycle(words.get(3) else fail :malformed) })
     }
   }
 
   if words.size != (if event is :notice(_) { 4 } else { 3 }) { fail :malformed }
   sequence = words[2].to_u64() else fail :malformed
-  source = roster.find(words[1]) else fail :unknown_controller
+  source = parse_source(roster, words[1])
   Message { source, sequence, event }
 }
 
@@ -79,7 +79,7 @@ pub fn parse_query(roster: Roster, datagram: [u8]) -> Query fails ParseError {
   claim (fails :foreign) == not begins_query(datagram)
   claim never panics
 
-  words = words_of(datagram)
+  words = datagram.words().list()
   match words {
     ["status"] => :status
     ["status", ..] => fail :malformed
@@ -88,15 +88,15 @@ pub fn parse_query(roster: Roster, datagram: [u8]) -> Query fails ParseError {
   }
 }
 
-fn parse_search(roster: Roster, filters: [Str]) -> Search fails ParseError {
+fn parse_search(roster: Roster, filters: [[u8]]) -> Search fails ParseError {
   var search = Search {}
   for filter in filters {
     (key, rest) = filter.cut('=')
     value = rest else fail :malformed
     match key {
-      "kind" if search.kind is none => search.kind = Kind.from_name(value) else fail :malformed
-      "source" if search.source is none =>
-        search.source = roster.find(value) else fail :unknown_controller
+      "kind" if search.kind is none =>
+        search.kind = Kind.all.first_where(known => value == known.name) else fail :malformed
+      "source" if search.source is none => search.source = parse_source(roster, value)
       "before" if search.before is none => search.before = parse_cycle(value)
       else => fail :malformed
     }
