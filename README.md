@@ -22,13 +22,15 @@ A datagram is one line of up to 512 bytes. SEQ is the controller's own sequence 
 
 | Datagram | Meaning |
 |-|-|
-| `pending NAME SEQ` | The controller's source has latched. It's pending until it's cleared or the board resumes |
+| `pending NAME SEQ` | The controller's source has latched. It's pending until it's cleared or the board resumes from sleep |
 | `clear NAME SEQ` | It's no longer pending. Send this at startup too, so that the server knows where to send verdicts |
 | `suspending NAME SEQ CYCLE` | The host has started entering suspend |
 | `suspended NAME SEQ CYCLE` | It has finished entering it |
 | `resumed NAME SEQ CYCLE` | It has resumed |
 
 Send a datagram again until it gets `ok` or `ignored`, and only then send the next. Otherwise one that's overtaken is lost.
+
+A source latches when its report arrives. So a report from suspend entry that's delayed past `suspended` aborts nothing, and can become a wake reason. To prevent that, have every report answered before the host's next notice is sent.
 
 | Answer | Meaning |
 |-|-|
@@ -57,7 +59,7 @@ The history is kept in memory, and a restart empties it. Each 100 MB holds about
 ## What's proved
 These are proved of every message, from when the owner takes it until it has written the datagrams to send (`Owner.receive` in src/owner.stet):
 - A resume from sleep gets exactly one reason. It's the highest-priority source that was pending, or unknown if none was. The cycle's `sources` are exactly those that were pending, in order of priority.
-- A latch during suspend entry is recorded in an abort and leaves its source not pending, so the source can't be a wake reason unless it latches again. An abort's `sources` are only those that latched during its entry.
+- A `pending` that's accepted during suspend entry is recorded in an abort and leaves its source not pending, so the source can't be a wake reason unless it's reported again. An abort's `sources` are only those that were reported during its entry.
 - For each verdict, one datagram is addressed to each controller that has had a message accepted, at the address of its latest. They all give the verdict that's in the history, and so does every `ok` or `ignored` that answers a notice about that cycle.
 - A message whose sequence number isn't newer is answered `ignored`. It doesn't change the board, a sequence number or an address, and nor does a notice that's refused.
 - The answer is `ok` just when the message was accepted. A newer report always is, and so is a newer notice of the next step of a cycle that's under way, however short memory is. `full` only answers a notice that would begin a cycle, and only when the memory check said that there's no room.
@@ -65,6 +67,7 @@ These are proved of every message, from when the owner takes it until it has wri
 
 These are proved of the steps on either side:
 - If the priority list is accepted, its names keep their order and are all different. If a controller's datagram is accepted by the parser, the message has the controller, number and meaning that it spells. That valid ones are accepted is only tested.
+- The parsers take a datagram as a request, to be accepted or given an error, just when it begins with one of that port's words.
 - A search returns just the cycles that match, newest first and at most ten to a page, and following `more before=N` skips none and repeats none. Reading its filters and wording its page are only tested.
 - Parsing a datagram, deciding a verdict and searching the history can't panic.
 
