@@ -8,19 +8,22 @@ import ./model { Controller, Model, Move }
 with scenarios
 
 const controllers = ["power", "lid", "timer"]
+const five_controllers = "power,lid,keypad,radio,timer"
 
 // Each controller gets a socket of its own name, and so does "engineer".
-fn with_server(scenario: fn()) {
+fn with_roster(priority: Str, scenario: fn()) {
   scenarios.run(
     main,
-    settings: ["--priority", "power,lid,timer", "--port", "8090", "--query-port", "8091"],
+    settings: ["--priority", priority, "--port", "8090", "--query-port", "8091"],
     () => {
-      for name in controllers { udp_connect_to(name, 8090) }
+      for name in priority.split(',') { udp_connect_to(name, 8090) }
       udp_connect_to("engineer", 8091)
       scenario()
     },
   )
 }
+
+fn with_server(scenario: fn()) { with_roster(controllers.join(","), scenario) }
 
 // Sends a datagram, unless it's empty, and returns the next one that arrives, or "" if none does.
 fn send(socket: Str, text: Str) -> Text { write_bytes(socket, text, 100ms).bytes().utf8_lossy() }
@@ -134,6 +137,26 @@ test "an engineer can follow the board, and search its history" {
     expect ask("history kind=abort") == [abort, "end"]
     expect ask("history source=power") == ["end"]
     expect ask("history kind=nap") == ["error malformed"]
+  })
+}
+
+test "a host that gives up on entry gets an abort with no source, and a later latch is pending" {
+  with_roster(five_controllers, () => {
+    since = checkpoint()
+    accept("power", "suspending power 1 1")
+    expect send("power", "cancelled power 2 1") == "ok power 2 cycle=1 abort=unknown\n"
+    expect receive("power") == "verdict power cycle=1 abort=unknown\n"
+    expect send("keypad", "pending keypad 1") == "ok keypad 1\n"
+    expect ask("status") == ["cycle=2 phase=awake pending=keypad"]
+    for query in ["history", "history kind=abort"] {
+      expect ask(query) == ["cycle=1 abort=unknown sources=", "end"]
+    }
+
+    for filter in ["kind=unknown", "kind=wake", "source=keypad", "source=power"] {
+      expect ask("history {filter}") == ["end"]
+    }
+
+    expect since.log_lines() == [`warn: suspend aborted source="unknown" cycle=1`]
   })
 }
 
