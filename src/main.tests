@@ -375,3 +375,43 @@ test "a bad option stops the server from starting, and says why" {
     expect result.exit_code == 2 and result.stderr.contains(reason)
   })
 }
+
+// One of the host's attempts to suspend, as it happens on the board. The host leaves entry by
+// finishing it or by giving up, and sources may latch on either side of that.
+type Latches = List<Controller> where it.size <= 2
+data Attempt { reporter: Controller, during_entry: Latches, gives_up: Bool, after_entry: Latches }
+type Attempts = List<Attempt> where it.size <= 6
+
+// Sends a message that's newer than all before it, whatever the answers to those were.
+fn report(edit sequence: Int, verb: Str, source: Controller, cycle: Str = "") {
+  sequence += 1
+  _ = exchange(controllers[source], "{verb} {controllers[source]} {sequence} {cycle}")
+}
+
+test "an abort blames just the sources that latched while the host was in that entry" (
+  attempts: Attempts,
+) {
+  with_server(() => {
+    var sequence = 0, aborts = List<Text>()
+    for at, attempt in attempts {
+      cycle = "{at + 1}"
+      report(edit sequence, "suspending", attempt.reporter, cycle)
+      for source in attempt.during_entry { report(edit sequence, "pending", source) }
+
+      leaves = if attempt.gives_up { "cancelled" } else { "suspended" }
+      report(edit sequence, leaves, attempt.reporter, cycle)
+      for source in attempt.after_entry { report(edit sequence, "pending", source) }
+
+      if not attempt.gives_up { report(edit sequence, "resumed", attempt.reporter, cycle) }
+
+      blamed = Set.of(attempt.during_entry.map(source => Source(source))).keys()
+      if blamed.first() is some(first) {
+        aborts.push("cycle={cycle} abort={controllers[first]} sources={names(blamed)}")
+      } else if attempt.gives_up {
+        aborts.push("cycle={cycle} abort=unknown sources=")
+      }
+    }
+
+    expect ask("history kind=abort") == aborts.reversed() + ["end"]
+  })
+}
