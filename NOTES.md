@@ -15,9 +15,6 @@
   be the next cycle's. To tell them apart, a report would have to carry its cycle and phase.
 - **Should `resumed` for an aborted cycle clear the pending sources?** It doesn't, since the board never
   slept. They stay pending, and can be the next cycle's wake reason.
-- **Can the host give up on entering suspend when no source has latched?** SPEC.md has no such notice,
-  so a `resumed` that comes before `suspended` is refused, unless the suspend was aborted. The
-  board stays in entry, and the next latch is recorded as an abort.
 
 ## Rules that must always hold
 1. Each completed resume names exactly one reason, and every controller is told the same one.
@@ -26,11 +23,14 @@
    reason.
 4. A datagram whose sequence number isn't newer than the last one accepted from its controller changes
    nothing, not even where that controller's verdicts are sent.
-5. The history has every cycle, once, and a cycle's verdict never changes.
+5. The history has every cycle, once. A cycle's verdict never changes, and every controller is told
+   the same one.
 6. A wake's sources are exactly those that were pending, and an abort's are exactly those that latched
    during its entry.
 7. When memory is short, only a notice that would begin a cycle is refused for it. A cycle that's under
-   way can finish.
+   way can finish, or be cancelled.
+8. A source is blamed for an abort only if its report arrived during that cycle's entry. An abort is
+   `unknown` only if the host cancelled before any did.
 
 ## Other rules
 - A source that was pending before entry began doesn't abort the suspend, and stays pending through
@@ -38,8 +38,11 @@
 - Clearing a source doesn't undo its abort.
 - A resume from sleep clears every pending source, and not just the reason.
 - A notice of a step that has already been taken is accepted, and changes only its controller's sequence
-  number and address.
+  number and address. That includes `cancelled` for a cycle that's asleep or over, and any notice
+  about a cancelled cycle.
+- `cancelled` for a cycle that hasn't begun is `early`.
 - An `early` or `full` notice doesn't use up its sequence number.
-- The log names only the first source of an abort. Lines that aren't read in time are dropped.
+- The log names only the first source of an abort, or `unknown` if it has none. Lines that aren't read
+  in time are dropped.
 - A query with an unknown or repeated filter is an error.
 - The exit code is 0 after SIGTERM, 2 for a bad option, and 1 for any other failure.

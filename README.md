@@ -1,5 +1,5 @@
 # Wake Reason Arbiter
-A UDP server that says why a simulated board woke. Controllers send it their pending interrupts and the host's suspend notices. At each resume it tells them the highest-priority source that was pending, or `unknown`. A source that latches while suspend is being entered aborts the suspend instead. Engineers can query the history of every cycle.
+A UDP server that says why a simulated board woke. Controllers send it their pending interrupts and the host's suspend notices. At each resume it tells them the highest-priority source that was pending, or `unknown`. A source that latches while suspend is being entered aborts the suspend instead, and a host that gives up on entry by itself gets an abort with no source. Engineers can query the history of every cycle.
 
 ## Running it
     stet build
@@ -27,6 +27,7 @@ A datagram is one line of up to 512 bytes. SEQ is the controller's own sequence 
 | `suspending NAME SEQ CYCLE` | The host has started entering suspend |
 | `suspended NAME SEQ CYCLE` | It has finished entering it |
 | `resumed NAME SEQ CYCLE` | It has resumed |
+| `cancelled NAME SEQ CYCLE` | It has left that cycle's suspend entry without sleeping |
 
 Send a datagram again until it gets `ok` or `ignored`, and only then send the next. Otherwise one that's overtaken is lost.
 
@@ -40,9 +41,11 @@ A source latches when its report arrives. So a report from suspend entry that's 
 | `full NAME SEQ` | The history has filled the memory, so no new cycle can begin |
 | `error malformed`, `error unknown-controller` | The datagram is wrong. One that's too long, or begins with no known word, gets no answer |
 
-When a cycle is decided, each controller that has had a datagram accepted gets `verdict NAME cycle=N wake=SOURCE`, `… wake=unknown` or `… abort=SOURCE`, at the address of its latest. That's sent once, but `ok` and `ignored` also end with the verdict when they answer a notice about a decided cycle.
+When a cycle is decided, each controller that has had a datagram accepted gets `verdict NAME cycle=N wake=SOURCE`, `… wake=unknown`, `… abort=SOURCE` or `… abort=unknown`, at the address of its latest. That's sent once, but `ok` and `ignored` also end with the verdict when they answer a notice about a decided cycle.
 
-An abort is announced at the first latch. Later ones join it in the history, until the host sends `suspended` or `resumed` for that cycle, or `suspending` for the next.
+An abort is announced at the first latch. Later ones join it in the history, until the host sends `suspended`, `resumed` or `cancelled` for that cycle, or `suspending` for the next.
+
+If the host cancels before any latch, the cycle ends there as `abort=unknown`, with no sources, and the board is awake. Sources that were pending stay pending. A host that gives up has to say `cancelled`: its `resumed` would get `early`, since it may have overtaken `suspended`.
 
 ## What engineers send
 These go to the query port.
@@ -52,7 +55,7 @@ These go to the query port.
 | `status` | `cycle=N phase=PHASE pending=SOURCES`, where PHASE is `awake`, `entering`, `aborting` or `asleep` |
 | `history` | A line for each of up to ten cycles, newest first, and then `end` or `more before=N` |
 
-`history` takes any of the filters `kind=wake`, `kind=unknown` or `kind=abort`, `source=NAME` and `before=N`, as in `history kind=abort source=lid`. A cycle's `sources` are all that were pending at its resume, or that latched during its entry, and `source=` matches any of them. Follow `more before=N` even after an empty page.
+`history` takes any of the filters `kind=wake`, `kind=unknown` or `kind=abort`, `source=NAME` and `before=N`, as in `history kind=abort source=lid`. A cycle's `sources` are all that were pending at its resume, or that latched during its entry, and `source=` matches any of them. `kind=unknown` is for wakes, so an `abort=unknown` is found by `kind=abort`. Follow `more before=N` even after an empty page.
 
 The history is kept in memory, and a restart empties it. Each 100 MB holds about 300,000 cycles, and `STET_MEMORY=2G` sets the limit.
 

@@ -73,15 +73,20 @@ pub fn Arbiter.receive(edit self, message: Message, now: Moment, has_room: Bool)
     identical((@board, result), (old @board).after(message.source, message.event, now))
   }
 
-  // So a resume is never left without its reason, nor a latch during entry without its abort.
+  // So a resume is never left without its reason, nor a latch or a cancel during entry without its
+  // abort.
   spec next = (old @board.history).size + 1
   spec resumes = old @board.phase is :asleep(_) and board.announces(message.event, :resumed, next)
   spec aborts = old @board.phase is :entering(_) and message.event is :latched
-  claim (succeeds and result is not none) == (is_new and (resumes or aborts))
+  spec cancels =
+    old @board.phase is :entering(_) and board.announces(message.event, :cancelled, next)
+  claim (succeeds and result is not none) == (is_new and (resumes or aborts or cancels))
   claim if succeeds and result is some(cycle) {
     @board.history == old @board.history + [cycle]
       and if resumes {
         board.names_highest(cycle.verdict, old @board.pending)
+      } else if cancels {
+        cycle.verdict is :unknown_abort
       } else {
         cycle.verdict == :abort(message.source)
       }

@@ -9,8 +9,9 @@ pub type Source = u8
 // Cycles count from 1, with no gaps.
 pub type CycleNumber = Int where it >= 1
 
-// The host starts entering suspend, finishes entering it, and resumes.
-pub type Step = suspending | suspended | resumed
+// The host starts entering suspend, finishes entering it, and resumes. Or it cancels, and leaves
+// entry without sleeping.
+pub type Step = suspending | suspended | resumed | cancelled
 
 // A notice names its cycle, so that several controllers can report the same step, however late.
 pub data Notice { step: Step, cycle: CycleNumber }
@@ -24,7 +25,7 @@ pub type Timing = past | due | early
 // suspend entry. A source that latches then belongs to the same abort.
 pub type Phase = awake | entering(began: Moment) | aborting | asleep(began: Moment)
 
-pub type Verdict = wake(Source) | unknown_wake | abort(Source)
+pub type Verdict = wake(Source) | unknown_wake | abort(Source) | unknown_abort
 
 pub data Cycle {
   number: CycleNumber,
@@ -43,7 +44,7 @@ pub type Board {
   claim every at, cycle in @history { cycle.number == at + 1 }
   claim if @phase is :aborting { @history.last()?.verdict is some(:abort(_)) }
 
-  // A search by source finds every cycle that it woke or aborted, and never an unknown wake.
+  // A search by source finds every cycle that it woke or aborted, and never an unknown one.
   claim every cycle in @history { lists_its_reason(cycle) }
 
   // No method, even one that's added later, drops a cycle or changes its verdict or its times.
@@ -56,7 +57,7 @@ pub spec fn keeps_outcomes(was: [Cycle], now: [Cycle]) -> Bool {
 spec fn lists_its_reason(cycle: Cycle) -> Bool {
   match cycle.verdict {
     :wake(source) | :abort(source) => cycle.sources.first() == source
-    :unknown_wake => cycle.sources.is_empty()
+    :unknown_wake | :unknown_abort => cycle.sources.is_empty()
   }
 }
 
@@ -76,6 +77,7 @@ table timing_in_cycle(phase: Phase, step: Step) -> Timing {
   :entering(_) | :suspending => :past
   :entering(_) | :suspended  => :due
   :entering(_) | :resumed    => :early
+  :entering(_) | :cancelled  => :due
   :aborting    | :suspending => :past
   :aborting    | _           => :due
   :asleep(_)   | :resumed    => :due
@@ -92,22 +94,22 @@ pub spec fn continues_cycle(board: Board, event: Event) -> Bool {
   decided = board.history.size
   match board.phase {
     :awake => false
-    :entering(_) => announces(event, :suspended, decided + 1)
+    :entering(_) => leaves_entry(event, decided + 1)
     :asleep(_) => announces(event, :resumed, decided + 1)
-    :aborting => announces(event, :suspended, decided) or announces(event, :resumed, decided)
+    :aborting => leaves_entry(event, decided) or announces(event, :resumed, decided)
   }
 }
 
 // Whether the notice skips a step or a cycle.
 pub spec fn skips_ahead(board: Board, notice: Notice) -> Bool {
-  furthest: Step = match board.phase {
-    :awake | :aborting => :suspending
-    :entering(_) => :suspended
-    :asleep(_) => :resumed
+  skips_a_step = match board.phase {
+    :awake | :aborting => notice.step is not :suspending
+    :entering(_) => notice.step is :resumed
+    :asleep(_) => false
   }
 
   undecided = board.history.size + 1
-  notice.cycle > undecided or (notice.cycle == undecided and Int(notice.step) > Int(furthest))
+  notice.cycle > undecided or (notice.cycle == undecided and skips_a_step)
 }
 
 pub fn Board.timing(self, notice: Notice) -> Timing {
@@ -128,13 +130,17 @@ pub spec fn announces(event: Event, step: Step, cycle: Int) -> Bool {
   event is :notice(notice) and notice.step == step and notice.cycle == cycle
 }
 
+spec fn leaves_entry(event: Event, cycle: Int) -> Bool {
+  announces(event, :suspended, cycle) or announces(event, :cancelled, cycle)
+}
+
 spec fn is_in_entry(board: Board) -> Bool { board.phase is :entering(_) | :aborting }
 
 pub spec fn names_highest(verdict: Verdict, pending: Set<Source>) -> Bool {
   match verdict {
     :wake(reason) => pending.has(reason) and every other in pending { reason <= other }
     :unknown_wake => pending.is_empty()
-    :abort(_) => false
+    :abort(_) | :unknown_abort => false
   }
 }
 
@@ -162,10 +168,14 @@ pub fn Board.apply(edit self, source: Source, event: Event, now: Moment) -> Cycl
   spec next = (old @history).size + 1
   spec resumes = old @phase is :asleep(_) and announces(event, :resumed, next)
   spec aborts = old @phase is :entering(_) and event is :latched
+  spec cancels = old @phase is :entering(_) and announces(event, :cancelled, next)
 
-  // A resume gets a verdict, and so does the first latch during entry, but nothing else does.
-  claim (result is not none) == (resumes or aborts)
+  // A resume gets a verdict, and so does the first latch or cancel during entry, but nothing else.
+  claim (result is not none) == (resumes or aborts or cancels)
   claim if aborts { result is some(cycle) and cycle.verdict == :abort(source) }
+  claim if cancels {
+    result is some(cycle) and cycle.verdict is :unknown_abort and @phase is :awake
+  }
 
   // A resume names the highest-priority source that was pending, and the next cycle starts afresh.
   claim if resumes {
@@ -185,18 +195,18 @@ pub fn Board.apply(edit self, source: Source, event: Event, now: Moment) -> Cycl
   // Entry begins with the host's notice, and lasts until it announces a later step of that cycle.
   spec current = if old @phase is :aborting { next - 1 } else { next }
   spec begins_entry = begins_cycle(old self, event)
-  spec ends_entry = announces(event, :suspended, current)
+  spec ends_entry = leaves_entry(event, current)
     or (old @phase is :aborting and announces(event, :resumed, current))
 
   claim if begins_entry { @phase == :entering(now) }
   claim is_in_entry(self) == (begins_entry or (is_in_entry(old self) and not ends_entry))
 
-  // The board is asleep from the end of an entry that had no latch until its resume.
+  // The board is asleep from when it finishes an entry that had no latch until its resume.
   claim (@phase is :asleep(_))
     == if old @phase is :asleep(_) {
       not resumes
     } else {
-      old @phase is :entering(_) and ends_entry
+      old @phase is :entering(_) and announces(event, :suspended, next)
     }
 
   // A cycle lasts from the start of its entry until its verdict.
@@ -275,6 +285,7 @@ fn Board.latch(edit self, source: Source, now: Moment) -> Cycle? {
 fn Board.take_step(edit self, step: Step, now: Moment) -> Cycle? {
   match @phase {
     :awake => @phase = :entering(now)
+    :entering(began) if step is :cancelled => return @cancel(began, now)
     :entering(began) => @phase = :asleep(began)
     :aborting => @phase = if step is :suspending { :entering(now) } else { :awake }
     :asleep(began) => return @wake(began, now)
@@ -295,6 +306,20 @@ fn Board.abort(edit self, source: Source, began: Moment, now: Moment) -> Cycle {
   @history.push(cycle)
   @pending.swap_remove(source)
   @phase = :aborting
+  cycle
+}
+
+fn Board.cancel(edit self, began: Moment, now: Moment) -> Cycle {
+  cycle = Cycle {
+    number: @history.size + 1,
+    verdict: :unknown_abort,
+    sources: [],
+    began,
+    ended: now,
+  }
+
+  @history.push(cycle)
+  @phase = :awake
   cycle
 }
 

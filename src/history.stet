@@ -17,9 +17,10 @@ pub data Search { kind: Kind? = none, source: Source? = none, before: CycleNumbe
 pub data Page { cycles: List<Cycle>, more_before: CycleNumber? }
 
 table kind_of(verdict: Verdict) -> Kind {
-  :wake(_)      => :wake
-  :unknown_wake => :unknown
-  :abort(_)     => :abort
+  :wake(_)       => :wake
+  :unknown_wake  => :unknown
+  :abort(_)      => :abort
+  :unknown_abort => :abort
 }
 
 fn Search.matches(self, cycle: Cycle) -> Bool {
@@ -33,7 +34,7 @@ spec fn is_wanted(search: Search, cycle: Cycle) -> Bool {
     none => true
     some(:wake) => cycle.verdict is :wake(_)
     some(:unknown) => cycle.verdict is :unknown_wake
-    some(:abort) => cycle.verdict is :abort(_)
+    some(:abort) => cycle.verdict is :abort(_) | :unknown_abort
   }
 
   has_kind and (search.source is none or any source in cycle.sources { search.source == source })

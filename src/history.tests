@@ -3,7 +3,7 @@ fn history_of(verdicts: [Verdict]) -> List<Cycle> {
   List.filled_by(verdicts.size, at => {
     sources: List<Source> = match verdicts[at] {
       :wake(source) | :abort(source) => [source]
-      :unknown_wake => []
+      :unknown_wake | :unknown_abort => []
     }
 
     Cycle { number: at + 1, verdict: verdicts[at], sources, began: now, ended: now }
@@ -34,7 +34,9 @@ test "a search finds a kind of verdict, a source, or both" {
 
 test "the pages have each match once" (verdicts: List<Verdict>) {
   history = history_of(verdicts + verdicts + verdicts)
-  aborts = history.filter(cycle => cycle.verdict is :abort(_)).map(cycle => Int(cycle.number))
+  aborts = history
+    .filter(cycle => cycle.verdict is :abort(_) | :unknown_abort)
+    .map(cycle => Int(cycle.number))
   found = pages(history, Search { kind: :abort })
   expect found.flat_map(page => page) == aborts.reversed()
   expect found.all(page => page.size <= 10)

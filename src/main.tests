@@ -245,6 +245,7 @@ fn Protocol.verdict(self, cycle: Int) -> Text {
     :wake(source) => "cycle={cycle} wake={controllers[source]}"
     :unknown_wake => "cycle={cycle} wake=unknown"
     :abort(source) => "cycle={cycle} abort={controllers[source]}"
+    :unknown_abort => "cycle={cycle} abort=unknown"
   }
 }
 
@@ -296,6 +297,7 @@ fn Protocol.receive(edit self, sender: Str, message: Message) -> List<(Text, Tex
     :unknown_wake => @log.push("warn: unknown wake cycle={next}")
     :abort(source) =>
       @log.push("warn: suspend aborted source=\"{controllers[source]}\" cycle={next}")
+    :unknown_abort => @log.push("warn: suspend aborted source=\"unknown\" cycle={next}")
   }
 
   sent

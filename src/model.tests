@@ -6,7 +6,7 @@ import ./board { Event, Notice, Source, Step, Verdict }
 // Three controllers and numbers close to the current ones make collisions common.
 pub type Controller = u8 where it < 3
 pub type Offset = Int where -1 <= it <= 1
-pub type Action = latch | clear | notify(Step, cycle_offset: Offset) | notify_next
+pub type Action = latch | clear | notify(Step, cycle_offset: Offset) | notify_next | cancel
 pub data Move { source: Controller, sequence_offset: Offset, action: Action }
 
 // The rules, from the words of SPEC.md and README.md. It counts steps instead of keeping a phase.
@@ -42,7 +42,19 @@ fn Model.latch(edit self, source: Source) {
   @history[@history.size - 1].1.push_unique(source)
 }
 
+fn Model.cancel(edit self, cycle: Int) -> Bool {
+  has_begun = @steps_taken > 3 * (cycle - 1)
+  is_in_entry = @steps_taken == 3 * (cycle - 1) + 1
+  if is_in_entry {
+    if not @is_aborted() { @history.push((:unknown_abort, [])) }
+    @steps_taken = 3 * cycle
+  }
+
+  has_begun
+}
+
 fn Model.notify(edit self, notice: Notice) -> Bool {
+  if notice.step is :cancelled { return @cancel(notice.cycle) }
   position = 3 * (notice.cycle - 1) + Int(notice.step)
   if position < @steps_taken { return true }
   if @is_aborted() {
@@ -68,6 +80,7 @@ pub fn Model.message_for(self, move: Move) -> Message {
     :clear => :cleared
     :notify(step, offset) => :notice(Notice { step, cycle: max(@cycle() + offset, 1) })
     :notify_next => :notice(Notice { step: Step.all[@steps_taken % 3], cycle: @cycle() })
+    :cancel => :notice(Notice { step: :cancelled, cycle: @cycle() })
   }
 
   // Two moves in three are newer, and one of those skips a number. The rest are copies or older.

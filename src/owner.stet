@@ -144,7 +144,11 @@ fn Owner.log(self, cycle: Cycle) {
   match cycle.verdict {
     :wake(_) => {}
     :unknown_wake => logging.log(:warn, "unknown wake", numbers: numbers)
-    :abort(source) =>
-      logging.log(:warn, "suspend aborted", [("source", "{@roster.name(source)}")], numbers)
+    :abort(source) => log_abort(@roster.name(source), numbers)
+    :unknown_abort => log_abort("unknown", numbers)
   }
+}
+
+fn log_abort(source: Str, numbers: [(LogLine, Int)]) {
+  logging.log(:warn, "suspend aborted", [("source", "{source}")], numbers)
 }

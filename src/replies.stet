@@ -24,6 +24,7 @@ pub spec fn tells_verdict(text: Str, roster: Roster, cycle: Cycle) -> Bool {
     :unknown_wake => text.ends_with(" cycle={cycle.number} wake=unknown\n")
     :abort(source) => roster.names.get(source) is some(name)
       and text.ends_with(" cycle={cycle.number} abort={name}\n")
+    :unknown_abort => text.ends_with(" cycle={cycle.number} abort=unknown\n")
   }
 }
 
@@ -32,6 +33,7 @@ fn verdict_fields(roster: Roster, cycle: Cycle) -> Text {
     :wake(source) => "cycle={cycle.number} wake={roster.name(source)}"
     :unknown_wake => "cycle={cycle.number} wake=unknown"
     :abort(source) => "cycle={cycle.number} abort={roster.name(source)}"
+    :unknown_abort => "cycle={cycle.number} abort=unknown"
   }
 }
 

@@ -28,7 +28,8 @@ spec fn begins_message(datagram: [u8]) -> Bool {
       or verb == "clear"
       or verb == "suspending"
       or verb == "suspended"
-      or verb == "resumed")
+      or verb == "resumed"
+      or verb == "cancelled")
 }
 
 spec fn begins_query(datagram: [u8]) -> Bool {
