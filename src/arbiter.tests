@@ -39,6 +39,19 @@ test "without room, a cycle that's under way finishes, but no other begins" {
   expect arbiter.receive(next, Clock.now(), has_room: true) is none
 }
 
+test "without room, a cancel is still recorded, and one that's late or early isn't called full" {
+  var arbiter = Arbiter.new()
+  _ = arbiter.receive(notice_message(1, :suspending, 1), Clock.now(), has_room: true)
+  decided = arbiter.receive(notice_message(2, :cancelled, 1), Clock.now(), has_room: false)
+  expect decided?.verdict == :unknown_abort
+  expect arbiter.receive(notice_message(3, :cancelled, 1), Clock.now(), has_room: false) is none
+  expect arbiter.receive(
+    notice_message(4, :cancelled, 2),
+    Clock.now(),
+    has_room: false,
+  ) fails :early
+}
+
 test "without room, an aborted cycle still takes latches and ends, but isn't retried" {
   var arbiter = Arbiter.new()
   _ = arbiter.receive(notice_message(1, :suspending, 1), Clock.now(), has_room: true)
@@ -49,7 +62,7 @@ test "without room, an aborted cycle still takes latches and ends, but isn't ret
 
   retry = notice_message(2, :suspending, 2)
   expect arbiter.receive(retry, Clock.now(), has_room: false) fails :history_full
-  leave = notice_message(2, each(Step.suspended, Step.resumed), 1)
+  leave = notice_message(2, each(Step.suspended, Step.resumed, Step.cancelled), 1)
   expect arbiter.receive(leave, Clock.now(), has_room: false) is none
   expect arbiter.board.phase is :awake
   expect arbiter.board.history.map(cycle => cycle.sources) == [[2, 1]]

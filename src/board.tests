@@ -56,7 +56,8 @@ test "a late notice of an earlier resume doesn't wake the board again" {
 
 test "a step can't be skipped" {
   var board = Board.new()
-  expect board.timing(Notice { step: each(Step.suspended, Step.resumed), cycle: 1 }) == :early
+  expect board.timing(Notice { step: each(Step.suspended, Step.resumed, Step.cancelled), cycle: 1 })
+    == :early
   expect board.timing(Notice { step: :suspending, cycle: 2 }) == :early
   expect board.notify(:suspending, 1) is none
   expect board.timing(Notice { step: :resumed, cycle: 1 }) == :early
@@ -96,4 +97,13 @@ test "a source that latched before entry doesn't abort it, and outlasts another'
   expect board.report(lid, :latched) == :abort(lid)
   board.suspend(2)
   expect board.notify(:resumed, 2) == :wake(timer)
+}
+
+test "no way of ending an aborted cycle clears a source that was pending before it" {
+  var board = Board.new()
+  board.raise(timer)
+  expect board.notify(:suspending, 1) is none
+  expect board.report(lid, :latched) == :abort(lid)
+  expect board.notify(each(Step.suspended, Step.resumed, Step.cancelled), 1) is none
+  expect board.phase is :awake and board.pending.keys() == [timer]
 }
