@@ -136,6 +136,14 @@ spec fn leaves_entry(event: Event, cycle: Int) -> Bool {
 
 spec fn is_in_entry(board: Board) -> Bool { board.phase is :entering(_) | :aborting }
 
+spec fn is_in_entry_of(board: Board, cycle: Int) -> Bool {
+  match board.phase {
+    :entering(_) => cycle == board.history.size + 1
+    :aborting => cycle == board.history.size
+    :awake | :asleep(_) => false
+  }
+}
+
 pub spec fn names_highest(verdict: Verdict, pending: Set<Source>) -> Bool {
   match verdict {
     :wake(reason) => pending.has(reason) and every other in pending { reason <= other }
@@ -200,6 +208,34 @@ pub fn Board.apply(edit self, source: Source, event: Event, now: Moment) -> Cycl
 
   claim if begins_entry { @phase == :entering(now) }
   claim is_in_entry(self) == (begins_entry or (is_in_entry(old self) and not ends_entry))
+
+  // Only the host's notice puts the board in a cycle's entry, and it's never still there once the
+  // host has left.
+  claim every number: Int {
+    if is_in_entry_of(self, number) {
+      (is_in_entry_of(old self, number) or announces(event, :suspending, number))
+        and not leaves_entry(event, number)
+    }
+  }
+
+  // No source is blamed for an abort except by its own latch, during that cycle's entry.
+  claim every at, cycle in @history {
+    every blamed in cycle.sources {
+      cycle.verdict is :wake(_)
+        or ((old @history).get(at) is some(was) and was.sources.has(blamed))
+        or (blamed == source and event is :latched and is_in_entry_of(old self, cycle.number))
+    }
+  }
+
+  // An abort is unknown only if the host cancelled an entry that no latch had aborted.
+  claim if result is some(cycle) and cycle.verdict is :unknown_abort {
+    announces(event, :cancelled, cycle.number) and old @phase is :entering(_)
+  }
+
+  // A notice that has passed, or is early, changes nothing.
+  claim if event is :notice(_) and not begins_entry and not continues_cycle(old self, event) {
+    identical(self, old self)
+  }
 
   // The board is asleep from when it finishes an entry that had no latch until its resume.
   claim (@phase is :asleep(_))
