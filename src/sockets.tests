@@ -29,7 +29,9 @@ fn Witness.sent_to(self, name: Str) -> List<Text> {
 
 fn Witness.has_one_reason_per_cycle(self) -> Bool { @allowed.has_all(@heard) }
 
-shared port Bench = Witness { allow, hear, sent_to, has_one_reason_per_cycle }
+fn Witness.has_heard_only(self, verdicts: [Text]) -> Bool { Set.of(verdicts).has_all(@heard) }
+
+shared port Bench = Witness { allow, hear, sent_to, has_one_reason_per_cycle, has_heard_only }
 
 with Bench = Witness {}
 
@@ -173,13 +175,14 @@ fn run_cycle(edit team: List<Controller>, cycle: Int) {
   })
 }
 
-test "each resume has one reason, though datagrams are lost, repeated and delayed" {
-  fake_net.Network.set_faults(fake_net.Faults {
-    losses_per_1000: 150,
-    duplicates_per_1000: 300,
-    max_datagram_delay_ms: 1200,
-  })
+const bad_network = fake_net.Faults {
+  losses_per_1000: 150,
+  duplicates_per_1000: 300,
+  max_datagram_delay_ms: 1200,
+}
 
+test "each resume has one reason, though datagrams are lost, repeated and delayed" {
+  fake_net.Network.set_faults(bad_network)
   server = Server.new()
   var team = controllers.map(name => Controller { name, socket: connect() })
   always(
@@ -191,6 +194,34 @@ test "each resume has one reason, though datagrams are lost, repeated and delaye
         },
         () => server.run(),
       )
+    ),
+  )
+}
+
+// The lid latches while the others cancel, and then the board sleeps and resumes.
+fn race_latch_with_cancel(edit team: List<Controller>) {
+  notify(edit team, "suspending", 1)
+  tasks.each(edit team, (_, controller) => {
+    if controller.name == "lid" { _ = controller.deliver("pending") }
+    expect controller.deliver("cancelled", "1").contains(" cycle=1 abort=")
+  })
+
+  for verb in ["suspending", "suspended"] { notify(edit team, verb, 2) }
+
+  tasks.each(edit team, (_, controller) => {
+    expect controller.deliver("resumed", "2").contains(" cycle=2 wake=")
+  })
+}
+
+test "a latch that races a cancel is either the abort or pending, and all are told the same" {
+  fake_net.Network.set_faults(bad_network)
+  server = Server.new()
+  var team = controllers.map(name => Controller { name, socket: connect() })
+  always(
+    () => Bench.has_heard_only(["cycle=1 abort=lid", "cycle=2 wake=unknown"])
+      or Bench.has_heard_only(["cycle=1 abort=unknown", "cycle=2 wake=lid"]),
+    () => simulate(
+      () => tasks.cancel_when(() => race_latch_with_cancel(edit team), () => server.run())
     ),
   )
 }
