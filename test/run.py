@@ -76,6 +76,15 @@ def largest_roster():
         ]
         assert last == "more before=2"
 
+        for name in names:
+            accept(clients[name], "pending", name)
+        accept(clients[host], "suspending", host, 12)
+        accept(clients[host], "cancelled", host, 12)
+        for name in names:
+            assert receive(clients[name]) == f"verdict {name} cycle=12 abort=unknown\n"
+        status = ask(connect(QUERY_PORT), "status")
+        assert status == f"cycle=13 phase=awake pending={','.join(names)}\n"
+
 
 def full_history():
     lid, engineer = connect(PORT), connect(QUERY_PORT)
@@ -117,6 +126,23 @@ def full_during_abort():
         assert ask(engineer, "history").startswith(f"cycle={last} abort=lid sources=lid,timer ")
 
 
+def full_of_cancels():
+    lid, engineer = connect(PORT), connect(QUERY_PORT)
+    with server(["lid"], log=subprocess.DEVNULL, STET_MEMORY="16M"):
+        for cycle in range(1, 1_000_000):
+            answer = report(lid, "suspending", "lid", cycle)
+            if not answer.startswith("ok "):
+                break
+            accept(lid, "cancelled", "lid", cycle)
+            assert receive(lid) == f"verdict lid cycle={cycle} abort=unknown\n"
+
+        assert answer.startswith("full lid ") and cycle > 10_000, (answer, cycle)
+        last = cycle - 1
+        accept(lid, "cancelled", "lid", last)
+        assert report(lid, "cancelled", "lid", cycle).startswith("early lid ")
+        assert ask(engineer, "history kind=abort").startswith(f"cycle={last} abort=unknown sources= ")
+
+
 def port_in_use():
     with server(["lid"]):
         second = subprocess.run(command(["lid"]), capture_output=True, timeout=10)
@@ -127,4 +153,5 @@ def port_in_use():
 largest_roster()
 full_history()
 full_during_abort()
+full_of_cancels()
 port_in_use()
