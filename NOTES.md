@@ -1,20 +1,7 @@
 # Notes
 
 ## Open questions
-- **What is the team's own format?** SPEC.md doesn't give it, so README.md defines one in plain text.
-- **Should the history outlast the process?** It doesn't. A restart is a fresh simulation run, with no
-  history and no sequence numbers, so restarted controllers can count from the beginning again.
-- **What if only one side restarts?** Nothing brings them back in step. A controller that counts from
-  the beginning again is `ignored` until it passes its old number, so those latches are lost. A host
-  that outlives the server is `early` until it goes back to cycle 1.
-- **Can a source that latched while the board was awake be the wake reason?** It can, if its
-  controller hasn't cleared it, because it's "pending at that moment".
-- **When did a source latch?** When its report arrives. Nothing orders the datagrams of two
-  controllers, so a report that's delayed past a notice counts in the later phase. One from suspend
-  entry that arrives after `suspended` can then be a wake reason, and one that misses its resume can
-  be the next cycle's. To tell them apart, a report would have to carry its cycle and phase.
-- **Should `resumed` for an aborted cycle clear the pending sources?** It doesn't, since the board never
-  slept. They stay pending, and can be the next cycle's wake reason.
+None.
 
 ## Rules that must always hold
 1. Each completed resume names exactly one reason, and every controller is told the same one.
@@ -33,8 +20,12 @@
    `unknown` only if the host cancelled before any did.
 
 ## Other rules
-- A source that was pending before entry began doesn't abort the suspend, and stays pending through
-  another source's abort. If it's reported again during entry, that's a new latch, and an abort.
+- The plain text format in README.md is the team's own format that SPEC.md speaks of.
+- Where SPEC.md says that a source latched, it means the moment that its report arrived.
+- A source that latched while the board was awake, and wasn't cleared, is pending, and can be the wake
+  reason.
+- A source that was pending before entry began doesn't abort the suspend, and stays pending however an
+  aborted cycle ends. If it's reported again during entry, that's a new latch, and an abort.
 - Clearing a source doesn't undo its abort.
 - A resume from sleep clears every pending source, and not just the reason.
 - A notice of a step that has already been taken is accepted, and changes only its controller's sequence

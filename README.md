@@ -31,7 +31,9 @@ A datagram is one line of up to 512 bytes. SEQ is the controller's own sequence 
 
 Send a datagram again until it gets `ok` or `ignored`, and only then send the next. Otherwise one that's overtaken is lost.
 
-A source latches when its report arrives. So a report from suspend entry that's delayed past `suspended` aborts nothing, and can become a wake reason. To prevent that, have every report answered before the host's next notice is sent.
+A controller that restarts alone gets back in step by itself: if its first `clear` gets `ignored … last=N`, it sends it again as N + 1, and counts on from there. A restart of the server is a fresh run, with no history and no sequence numbers, and the host counts from cycle 1 again.
+
+A source latches when its report arrives. So a report from suspend entry that's delayed past `suspended` or `cancelled` aborts nothing, and can become a wake reason. To prevent that, have every report answered before the host's next notice is sent. Likewise, a report that overtakes `cancelled` is blamed for the abort.
 
 | Answer | Meaning |
 |-|-|

@@ -111,6 +111,18 @@ test "each controller's duplicated and reordered reports are ignored" {
   })
 }
 
+test "a controller that restarts alone gets back in step, and is told verdicts again" {
+  with_server(() => {
+    accept("lid", "pending lid 41")
+    udp_connect_to("restarted", 8090)
+    expect send("restarted", "clear lid 1") == "ignored lid 1 last=41\n"
+    accept("restarted", "clear lid 42")
+    accept("power", "suspending power 1 1")
+    accept("restarted", "pending lid 43")
+    expect receive("restarted") == "verdict lid cycle=1 abort=lid\n"
+  })
+}
+
 // Returns the lines of the answer to a query, without their times.
 fn ask(query: Str) -> List<Text> {
   send("engineer", query).lines().map(line => line.cut_text(" began=").0)
