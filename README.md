@@ -64,10 +64,12 @@ The history is kept in memory, and a restart empties it. Each 100 MB holds about
 ## What's proved
 These are proved of every message, from when the owner takes it until it has written the datagrams to send (`Owner.receive` in src/owner.stet):
 - A resume from sleep gets exactly one reason. It's the highest-priority source that was pending, or unknown if none was. The cycle's `sources` are exactly those that were pending, in order of priority.
-- A `pending` that's accepted during suspend entry is recorded in an abort and leaves its source not pending, so the source can't be a wake reason unless it's reported again. An abort's `sources` are only those that were reported during its entry.
+- A `pending` that's accepted during suspend entry is recorded in an abort and leaves its source not pending, so the source can't be a wake reason unless it's reported again. An abort's `sources` are only those whose reports arrived during that cycle's entry.
+- A `cancelled` that's accepted during its cycle's entry leaves the board awake, with the same sources pending. If no `pending` was accepted during that entry, the cycle ends then as `abort=unknown`, with no sources, and nothing else gives that verdict. Otherwise the abort and its sources stand.
+- A notice of a step that has passed, such as `cancelled` for a cycle that's asleep or over, doesn't change the board or the history.
 - For each verdict, one datagram is addressed to each controller that has had a message accepted, at the address of its latest. They all give the verdict that's in the history, and so does every `ok` or `ignored` that answers a notice about that cycle.
 - A message whose sequence number isn't newer is answered `ignored`. It doesn't change the board, a sequence number or an address, and nor does a notice that's refused.
-- The answer is `ok` just when the message was accepted. A newer report always is, and so is a newer notice of the next step of a cycle that's under way, however short memory is. `full` only answers a notice that would begin a cycle, and only when the memory check said that there's no room.
+- The answer is `ok` just when the message was accepted. A newer report always is, and so is a newer notice of the next step of a cycle that's under way, or one that cancels its entry, however short memory is. `full` only answers a notice that would begin a cycle, and only when the memory check said that there's no room.
 - The history has every verdict, once and in order, and a cycle's verdict and times never change.
 
 These are proved of the steps on either side:
@@ -80,4 +82,4 @@ The proofs are about calls that return, so they don't show that the process has 
 
 That a source has a name in the priority list is checked at run time, whenever a reply is worded. Only a bug could fail that check, and it would stop the server.
 
-The tests compare the rules, and the whole server's datagrams and log, with a plain model. They also run several controllers at once on a simulated network that loses, repeats and delays datagrams, and run the built server with the largest roster and until its memory is full.
+The tests compare the rules, and the whole server's datagrams and log, with a plain model, and each abort's blame with what a simulated host really did. They also run several controllers at once on a simulated network that loses, repeats and delays datagrams, and run the built server with the largest roster and until its memory is full.
