@@ -1,7 +1,9 @@
 # Notes
 
 ## Open questions
-None.
+- Should `--data` take a folder that has other files in it, but no run? Only a new or empty one is
+  said to begin a fresh run, and those files could be what's left of a run, so the server exits with 1.
+  A folder that has only `lost+found` counts as empty.
 
 ## Rules that must always hold
 1. Each completed resume names exactly one reason, and every controller is told the same one.
@@ -18,6 +20,10 @@ None.
    way can finish, or be cancelled.
 8. A source is blamed for an abort only if its report arrived during that cycle's entry. An abort is
    `unknown` only if the host cancelled before any did.
+9. With `--data`, whatever the server has told anyone survives any stop: no accepted message is lost or
+   counted twice, and no verdict changes.
+10. Every rule that holds within a run holds across its restarts.
+11. A start that's refused leaves the run as it was, and a damaged run is never taken for a fresh one.
 
 ## Other rules
 - The plain text format in README.md is the team's own format that SPEC.md speaks of.
@@ -36,4 +42,8 @@ None.
 - The log names only the first source of an abort, or `unknown` if it has none. Lines that aren't read
   in time are dropped.
 - A query with an unknown or repeated filter is an error.
-- The exit code is 0 after SIGTERM, 2 for a bad option, and 1 for any other failure.
+- With `--data`, an abort or an unknown wake is logged only once it's saved. A crash just then can cost
+  it its log line and its `verdict` datagrams, since a restart repeats neither.
+- A start that leaves out several controllers that have been heard from names them all.
+- The exit code is 0 after SIGTERM, 2 for a bad option or a `--priority` that leaves out a controller
+  that has been heard from, and 1 for any other failure.
