@@ -63,6 +63,17 @@ spec fn lists_its_reason(cycle: Cycle) -> Bool {
 
 pub fn Board.new() -> Board { Board {} }
 
+// Returns none if no board could be in that state.
+pub fn Board.restore(phase: Phase, take pending: Set<Source>, take history: List<Cycle>) -> Board? {
+  if phase is :aborting and history.last()?.verdict is not some(:abort(_)) { return none }
+  for at, cycle in history {
+    reason: Source? = if cycle.verdict is :wake(source) | :abort(source) { source } else { none }
+    if cycle.number != at + 1 or cycle.sources.first() != reason { return none }
+  }
+
+  Board { phase, pending, history }
+}
+
 // The cycle that's under way, or the next one if the board is awake.
 pub fn Board.current_cycle(self) -> CycleNumber {
   if @phase is :aborting { @history.size } else { @history.size + 1 }
