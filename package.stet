@@ -3,3 +3,10 @@ stet 55 sha384:26ddffcae810c9e652173bd82c143449b901fbec22662ef3d37be99e9c436ea6b
 // All that this program may access. If its code needs more, stet check says what to add.
 limits src/main.stet
   may listen on 127.0.0.1:$--port, 127.0.0.1:$--query-port
+  may edit $--data
+
+  // After a restart, verdicts go to saved addresses, and a controller may be at any that this machine
+  // has. They're sent from the socket on 127.0.0.1, which can't reach another machine.
+  may connect to anything
+  only src/sockets may use net.any_host
+  nobody may use Udp.connect, Net.connect

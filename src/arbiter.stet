@@ -13,7 +13,7 @@ pub type Rejection = stale(last: Sequence) | early | history_full
 
 pub type Arbiter {
   pub readonly board: Board = Board.new(),
-  last_accepted: Map<Source, Sequence> = Map(),
+  pub readonly last_accepted: Map<Source, Sequence> = Map(),
 }
   claim every method { forgets_nothing(old self, self) }
 
@@ -26,6 +26,10 @@ pub spec fn forgets_nothing(was: Arbiter, now: Arbiter) -> Bool {
 }
 
 pub fn Arbiter.new() -> Arbiter { Arbiter {} }
+
+pub fn Arbiter.restore(take board: Board, take last_accepted: Map<Source, Sequence>) -> Arbiter {
+  Arbiter { board, last_accepted }
+}
 
 pub spec fn has_heard_from(arbiter: Arbiter, source: Source) -> Bool {
   arbiter.last_accepted.has(source)

@@ -2,10 +2,13 @@
 //
 // It listens only on this machine, because nothing checks who sent a datagram.
 import cli
+import error
 import io
 import net
 import serving
 import tasks
+import ./journal { Journal }
+import ./owner { Owner }
 import ./roster { Roster }
 import ./sockets
 
@@ -16,25 +19,39 @@ data Options is cli.Cli {
   priority: Text,        // the controllers, highest priority first, as in power,lid,timer
   port: net.Port,        // where controllers send their datagrams
   query_port: net.Port,  // where engineers send their queries
+  data: cli.File?,       // a folder that keeps the run, so that a restart carries on
 } where port != query_port, "--port and --query-port have to differ"
 
 // The exit code is 2 for a bad option, and 1 for any other failure.
-fn main() -> u8 {
+pub fn main() -> u8 {
   options = cli.read<Options>("wake-arbiter") catch e { return cli.report(e) }
   roster = Roster.parse(options.priority) catch e {
     return cli.report(cli.invalid("wake-arbiter", "{e}"))
   }
 
   _serving = serving.begin()
+  serve(options, roster) catch e { return io.report(1, "wake-arbiter: {e}") }
+  0
+}
+
+// Returns once it's told to stop.
+fn serve(options: Options, roster: Roster) {
+  // These come first, so that a start that can't have its ports leaves the folder alone.
   controllers = net.listen_udp(host, options.port)
   engineers = net.listen_udp(host, options.query_port)
+  var (owner, kept) = begin_run(options.data, roster)
   Console.line("ready")
-  was_told_to_stop = tasks.cancel_when(
+  tasks.cancel_when(
     () => {
-      sockets.serve(roster, controllers, engineers)
-      tasks.is_canceled()
+      sockets.serve(edit owner, edit kept, controllers, engineers)
+      if not tasks.is_canceled() { fail error.other("a socket failed") }
     },
     () => { _ = Signal.wait_for_term() },
   )
-  if was_told_to_stop { 0 } else { io.report(1, "wake-arbiter: a socket failed") }
+}
+
+fn begin_run(data: cli.File?, roster: Roster) -> (Owner, Journal?) {
+  folder = data else return (Owner.new(roster), none)
+  (kept, run) = journal.open(folder.path(), roster)
+  (Owner.restore(roster, run), kept)
 }

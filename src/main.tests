@@ -3,6 +3,7 @@ import time
 import server/scenarios { wait, checkpoint, run_command, send_sigterm, udp_connect_to, write_bytes }
 import ./arbiter { Message }
 import ./board { Source }
+import ./clients { accept, ask, receive, send }
 import ./model { Controller, Model, Move }
 
 with scenarios
@@ -24,13 +25,6 @@ fn with_roster(priority: Str, scenario: fn()) {
 }
 
 fn with_server(scenario: fn()) { with_roster(controllers.join(","), scenario) }
-
-// Sends a datagram, unless it's empty, and returns the next one that arrives, or "" if none does.
-fn send(socket: Str, text: Str) -> Text { write_bytes(socket, text, 100ms).bytes().utf8_lossy() }
-
-fn receive(socket: Str) -> Text { send(socket, "") }
-
-fn accept(socket: Str, text: Str) { expect send(socket, text).starts_with("ok ") }
 
 test "each controller that has been heard from is told the wake reason, once" {
   with_server(() => {
@@ -121,11 +115,6 @@ test "a controller that restarts alone gets back in step, and is told verdicts a
     accept("restarted", "pending lid 43")
     expect receive("restarted") == "verdict lid cycle=1 abort=lid\n"
   })
-}
-
-// Returns the lines of the answer to a query, without their times.
-fn ask(query: Str) -> List<Text> {
-  send("engineer", query).lines().map(line => line.cut_text(" began=").0)
 }
 
 test "an engineer can follow the board, and search its history" {

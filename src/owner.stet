@@ -1,27 +1,29 @@
 // The one task that holds the state. It takes requests in order of arrival, and says what to send.
 import logging
-import net
 import server/config
 import server/mailbox
-import ./arbiter { Arbiter, Message, forgets_nothing, has_heard_from, is_newer }
-import ./board { Cycle, Source, begins_cycle, continues_cycle }
+import ./address { Address }
+import ./arbiter { Arbiter, Message, Sequence, forgets_nothing, has_heard_from, is_newer }
+import ./board { Board, Cycle, Source, begins_cycle, continues_cycle }
 import ./history
+import ./journal { Journal }
 import ./replies
 import ./requests { Query, Request }
 import ./roster { Roster }
+import ./saved { Controller, Damaged, Run }
 
 // The history grows by moving to a list of twice the size, which takes this much for each cycle.
 const growth_bytes_per_cycle = 128
 
-pub data Datagram { to: net.Peer, text: Text }
+pub data Datagram { to: Address, text: Text }
 
-pub shared port Inbox = mailbox.Mailbox<(net.Peer, Request), List<Datagram>>
+pub shared port Inbox = mailbox.Mailbox<(Address, Request), List<Datagram>>
 
-type Owner {
-  roster: Roster,
+pub type Owner {
+  pub readonly roster: Roster,
   arbiter: Arbiter = Arbiter.new(),
   // where each controller's last accepted message came from
-  addresses: Map<Source, net.Peer> = Map(),
+  addresses: Map<Source, Address> = Map(),
 }
   // Every controller that has had a message accepted can be told a verdict, and no other is.
   claim every source: Source { @addresses.has(source) == has_heard_from(@arbiter, source) }
@@ -31,13 +33,50 @@ type Owner {
     identical(@roster, old @roster) and forgets_nothing(old @arbiter, @arbiter)
   }
 
-// Serves the inbox until this task is canceled.
-pub fn run(roster: Roster) {
-  var owner = Owner { roster }
-  mailbox.serve(Inbox, ((sender, request)) => match request {
-    :message(message) => owner.receive(sender, message)
-    :query(query) => [Datagram { to: sender, text: owner.answer(query) }]
-  })
+pub fn Owner.new(roster: Roster) -> Owner { Owner { roster } }
+
+pub fn Owner.restore(roster: Roster, take run: Run) -> Owner fails Damaged {
+  Run { controllers, phase, pending, history: cycles } = take run
+  restored = Board.restore(phase, pending, cycles) else fail Damaged {}
+  var last_accepted = Map<Source, Sequence>(), addresses = Map<Source, Address>()
+  for source, controller in controllers {
+    last_accepted[source] = controller.last
+    addresses[source] = :saved(controller.address)
+  }
+
+  Owner { roster, arbiter: Arbiter.restore(restored, last_accepted), addresses }
+}
+
+// Serves the inbox until this task is canceled. It fails if a message can't be saved, and then
+// answers nothing more, since the owner knows something that the disk doesn't.
+pub fn Owner.run(edit self, edit kept: Journal?) {
+  while mailbox.receive(Inbox) is some((ticket, (sender, request))) {
+    datagrams = match request {
+      :message(message) => @handle(edit kept, sender, message)
+      :query(query) => [Datagram { to: sender, text: @answer(query) }]
+    }
+
+    Inbox.reply(ticket, datagrams)
+  }
+}
+
+fn Owner.handle(
+  edit self,
+  edit kept: Journal?,
+  sender: Address,
+  message: Message,
+) -> List<Datagram> {
+  last = @arbiter.last_accepted.get(message.source)
+  undecided = @arbiter.board.history.size + 1
+  datagrams = @receive(sender, message)
+  was_accepted = @arbiter.last_accepted.get(message.source) != last
+  if was_accepted and edit kept is some(disk) {
+    controller = Controller { last: message.sequence, address: sender.endpoint() }
+    disk.save(saved.changes(@arbiter.board, message.source, controller))
+  }
+
+  if @arbiter.board.recorded(undecided) is some(cycle) { @log(cycle) }
+  datagrams
 }
 
 fn Owner.answer(self, query: Query) -> Text {
@@ -60,7 +99,7 @@ spec fn tells_everyone(owner: Owner, datagrams: [Datagram], cycle: Cycle) -> Boo
   }
 }
 
-fn Owner.receive(edit self, sender: net.Peer, message: Message) -> List<Datagram> {
+fn Owner.receive(edit self, sender: Address, message: Message) -> List<Datagram> {
   // A stale message changes nothing, so it can't divert a controller's verdicts.
   spec is_new = is_newer(old @arbiter, message)
   claim if not is_new { identical(self, old self) }
@@ -131,7 +170,6 @@ fn Owner.receive(edit self, sender: net.Peer, message: Message) -> List<Datagram
   @addresses[message.source] = sender
   answer = Datagram { to: sender, text: replies.accepted(@roster, @arbiter.board, message) }
   cycle = decided else return [answer]
-  @log(cycle)
   [answer] + @announcements(cycle)
 }
 

@@ -2,6 +2,7 @@
 import fake_net
 import sim
 import test_peers { Client, Step, with_peers }
+import ./roster { Roster }
 
 with fake_net
 
@@ -45,7 +46,10 @@ fn Server.new() -> Server {
   }
 }
 
-fn Server.run(self) { serve(@roster, @reports, @queries) }
+fn Server.run(self) {
+  var owner = Owner.new(@roster), kept: Journal? = none
+  serve(edit owner, edit kept, @reports, @queries)
+}
 
 fn connect() -> net.Socket {
   :ok(socket) = Udp.connect("127.0.0.1", port) else panic("the network is up")

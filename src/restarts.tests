@@ -1,0 +1,140 @@
+// These tests stop the real main and start it again, on a simulated disk.
+import time
+import server/scenarios {
+  checkpoint, kill, power_loss, run_command, send_sigterm, start, udp_connect_to, wait,
+}
+import ./clients { accept, ask, receive, send }
+import ./main
+
+with scenarios
+
+const five_controllers = "power,lid,keypad,radio,timer"
+
+fn options(priority: Str) -> List<Text> {
+  ["--priority", priority, "--port", "8090", "--query-port", "8091", "--data", "runs/soak"]
+}
+
+// Each controller gets a socket of its own name, and so does "engineer".
+fn with_data(scenario: fn()) {
+  scenarios.run(main.main, autostart: false, () => {
+    start(options(five_controllers))
+    for name in five_controllers.split(',') { udp_connect_to(name, 8090) }
+    udp_connect_to("engineer", 8091)
+    scenario()
+  })
+}
+
+type Stop = kill | power_loss | sigterm
+
+fn restart(stop: Stop) {
+  match stop {
+    :kill => kill()
+    :power_loss => power_loss()
+    :sigterm => send_sigterm()
+  }
+
+  start([])
+}
+
+fn wake_by_lid() {
+  accept("power", "suspending power 1 1")
+  accept("power", "suspended power 2 1")
+  accept("timer", "pending timer 1")
+  accept("lid", "pending lid 1")
+  accept("power", "resumed power 3 1")
+  for name in ["power", "lid", "timer"] {
+    expect receive(name) == "verdict {name} cycle=1 wake=lid\n"
+  }
+}
+
+test "a restart has the same history and sequence numbers, and goes on to the next cycle" {
+  with_data(() => {
+    wake_by_lid()
+    history = send("engineer", "history")
+    restart(each(Stop.all))
+    expect send("engineer", "history") == history
+    expect ask("history") == ["cycle=1 wake=lid sources=lid,timer", "end"]
+    expect send("lid", "pending lid 1") == "ignored lid 1 last=1\n"
+    expect send("power", "resumed power 3 1") == "ignored power 3 last=3 cycle=1 wake=lid\n"
+    expect ask("status") == ["cycle=2 phase=awake pending="]
+    expect send("power", "suspending power 4 2") == "ok power 4\n"
+  })
+}
+
+test "an entry and its abort go on through restarts, which send and log nothing" {
+  stop = each(Stop.all)
+  with_data(() => {
+    accept("keypad", "clear keypad 1")
+    accept("power", "suspending power 1 1")
+    first_stop = Moment.from_ms(checkpoint().at)
+    restart(stop)
+    wait(1s)
+    expect ask("status") == ["cycle=1 phase=entering pending="]
+    expect send("radio", "pending radio 1") == "ok radio 1\n"
+    for name in ["keypad", "power", "radio"] {
+      expect receive(name) == "verdict {name} cycle=1 abort=radio\n"
+    }
+
+    since = checkpoint()
+    restart(stop)
+    for name in five_controllers.split(',') { expect receive(name) == "" }
+
+    expect ask("status") == ["cycle=1 phase=aborting pending="]
+    accept("lid", "pending lid 1")
+    expect send("power", "cancelled power 2 1") == "ok power 2 cycle=1 abort=radio\n"
+    restart(stop)
+    expect ask("history") == ["cycle=1 abort=radio sources=radio,lid", "end"]
+    began = send("engineer", "history").words().list()[3].trim_prefix("began=")
+    expect time.parse(began) is some(moment) and moment < first_stop
+    expect since.log_lines() == []
+  })
+}
+
+test "an early notice isn't kept, and a second server can't have the folder" {
+  with_data(() => {
+    expect send("power", "suspended power 1 1") == "early power 1 cycle=1 phase=awake\n"
+    restart(:kill)
+    expect send("power", "suspending power 1 1") == "ok power 1\n"
+    second =
+      run_command("--priority {five_controllers} --port 8092 --query-port 8093 --data runs/soak")
+    expect second.exit_code == 1
+      and second.stdout == ""
+      and second.stderr.contains("another server")
+    expect ask("status") == ["cycle=1 phase=entering pending="]
+  })
+}
+
+test "a file isn't taken for the folder" {
+  scenarios.run(main.main, autostart: false, files: [("notes", "mine")], () => {
+    result = run_command("--priority lid --port 8090 --query-port 8091 --data notes")
+    expect result.exit_code == 1 and result.stdout == "" and result.stderr.contains("notes")
+    expect scenarios.read_file("notes") == "mine"
+  })
+}
+
+test "without --data, a restart is a fresh run, and nothing is written" {
+  with_data(() => {
+    start(options(five_controllers)[..6])
+    before = files()
+    accept("power", "suspending power 1 1")
+    restart(:kill)
+    expect ask("status") == ["cycle=1 phase=awake pending="]
+    expect files() == before
+  })
+}
+
+fn files() -> Map<Text, List<u8>> { scenarios.main_host().edit_disk(disk => copy disk.files) }
+
+test "queries and datagrams that aren't accepted write nothing" {
+  with_data(() => {
+    wake_by_lid()
+    before = files()
+    for query in ["status", "history", "history kind=nap"] { expect not ask(query).is_empty() }
+
+    for text in ["pending lid 1", "resumed lid 2 2", "pending lid", "pending usb 1", "hello"] {
+      expect not send("lid", text).starts_with("ok ")
+    }
+
+    expect files() == before
+  })
+}
