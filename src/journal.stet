@@ -3,6 +3,7 @@ import bytes
 import error
 import io
 import server/wal
+import ./reading { Reader }
 import ./roster { Roster }
 import ./saved { Damaged, Fact, Record, Run }
 
@@ -17,22 +18,29 @@ pub fn open(folder: Path, roster: Roster) -> (Journal, Run) {
     fail error.other("another server is using {folder}")
   }
 
-  var run = Run {}
-  log = wal.open_blocking(folder, log_name, record => {
-    replay(edit run, roster, record) catch Damaged {} { return false }
-    true
-  })
+  // Opening the log rewrites it. So it's only read at first, in case the start has to be refused.
+  reader = read_log(folder, roster)
+  saved_names = copy reader.names
+  run = reader.finish()
 
+  // A log that couldn't be found just now mustn't turn out to have records.
+  log = wal.open_blocking(folder, log_name, _ => not saved_names.is_empty())
   var journal = Journal { log, lock }
-  journal.append(:priority(roster.names))
+  if saved_names != roster.names { journal.append(:priority(roster.names)) }
   (journal, run)
 }
 
-fn replay(edit run: Run, roster: Roster, record: [u8]) fails Damaged {
-  match bytes.try_decode<Record>(record) else fail Damaged {} {
-    :priority(names) => if names != roster.names { fail Damaged {} }
-    :facts(facts) => for fact in facts { run.add(fact) }
+fn read_log(folder: Path, roster: Roster) -> Reader {
+  var reader = Reader.new(roster)
+  wal.read(folder, log_name, encoded => {
+    record = bytes.try_decode<Record>(encoded) else return false
+    reader.read(record) catch Damaged {} { return false }
+    true
+  }) catch e {
+    if e.cause is not :missing { fail e }
   }
+
+  reader
 }
 
 // Returns once the facts would survive a power cut.

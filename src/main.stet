@@ -9,6 +9,7 @@ import serving
 import tasks
 import ./journal { Journal }
 import ./owner { Owner }
+import ./reading { LeftOut }
 import ./roster { Roster }
 import ./sockets
 
@@ -30,7 +31,10 @@ pub fn main() -> u8 {
   }
 
   _serving = serving.begin()
-  serve(options, roster) catch e { return io.report(1, "wake-arbiter: {e}") }
+  serve(options, roster) catch e {
+    return io.report(if e is LeftOut(_) { 2 } else { 1 }, "wake-arbiter: {e}")
+  }
+
   0
 }
 

@@ -138,3 +138,58 @@ test "queries and datagrams that aren't accepted write nothing" {
     expect files() == before
   })
 }
+
+test "a new order applies to what's pending, and leaves decided cycles as they were" {
+  with_data(() => {
+    wake_by_lid()
+    accept("power", "suspending power 4 2")
+    accept("power", "suspended power 5 2")
+    accept("lid", "pending lid 2")
+    accept("timer", "pending timer 2")
+    since = checkpoint()
+    send_sigterm()
+    expect since.exit_codes() == [0]
+
+    start(options("usb,timer,power,lid"))
+    expect ask("status") == ["cycle=2 phase=asleep pending=timer,lid"]
+    expect send("power", "resumed power 6 2") == "ok power 6 cycle=2 wake=timer\n"
+    for name in ["power", "lid", "timer"] {
+      expect receive(name) == "verdict {name} cycle=2 wake=timer\n"
+    }
+
+    udp_connect_to("usb", 8090)
+    expect send("usb", "pending usb 1") == "ok usb 1\n"
+    expect send("radio", "pending radio 1") == "error unknown-controller\n"
+    history: List<Text> = [
+      "cycle=2 wake=timer sources=timer,lid",
+      "cycle=1 wake=lid sources=lid,timer",
+      "end",
+    ]
+    expect ask("history") == history
+    restart(:kill)
+    expect ask("history") == history
+    expect ask("history source=lid") == history and ask("history source=usb") == ["end"]
+  })
+}
+
+// Returns what a start printed on standard error, once it has been refused with that code.
+fn refusal(priority: Str, exit_code: Int) -> Text {
+  before = files()
+  result = run_command(options(priority).join(" "))
+  expect result.exit_code == exit_code and result.stdout == ""
+  expect files() == before
+  result.stderr
+}
+
+test "a controller that has been heard from can't be left out" {
+  with_data(() => {
+    accept("radio", "clear radio 1")
+    accept("timer", "pending timer 1")
+    expect send("keypad", "resumed keypad 1 1").starts_with("early ")
+    send_sigterm()
+    expect refusal("power,lid,timer", exit_code: 2).ends_with(" radio\n")
+    expect refusal("power,lid", exit_code: 2).contains("radio,timer")
+    start(options(five_controllers))
+    expect send("radio", "clear radio 1") == "ignored radio 1 last=1\n"
+  })
+}
