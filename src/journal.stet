@@ -9,6 +9,10 @@ import ./saved { Damaged, Fact, Record, Run }
 
 const log_name = "run"
 
+// This empty file is made once the log has its first record. Without it, a log that had been
+// emptied would look like one whose first start was cut short.
+const marker_name = "run.begun"
+
 pub unique type Journal { log: wal.BlockingLog, lock: io.Lock }
 
 // Takes the folder for this server, and returns the run that's in it.
@@ -21,13 +25,29 @@ pub fn open(folder: Path, roster: Roster) -> (Journal, Run) {
   // Opening the log rewrites it. So it's only read at first, in case the start has to be refused.
   reader = read_log(folder, roster)
   saved_names = copy reader.names
+  if saved_names.is_empty() { check_is_unused(folder) }
   run = reader.finish()
 
   // A log that couldn't be found just now mustn't turn out to have records.
   log = wal.open_blocking(folder, log_name, _ => not saved_names.is_empty())
+  if not log.is_ok() {
+    fail error.other("the disk has no room to open the run in {folder}")
+  }
+
   var journal = Journal { log, lock }
   if saved_names != roster.names { journal.append(:priority(roster.names)) }
+  _ = io.open_to_write("{folder}/{marker_name}")
   (journal, run)
+}
+
+// A fresh run may only begin in a folder that's empty, but for what a first start has left there.
+fn check_is_unused(folder: Path) {
+  for name in io.list_names(folder) {
+    if name == marker_name { fail Damaged {} }
+    if not name.starts_with("{log_name}.") and name != "lost+found" {
+      fail error.other("{folder} has no run in it, but isn't empty")
+    }
+  }
 }
 
 fn read_log(folder: Path, roster: Roster) -> Reader {
@@ -37,6 +57,7 @@ fn read_log(folder: Path, roster: Roster) -> Reader {
     reader.read(record) catch Damaged {} { return false }
     true
   }) catch e {
+    if e.cause is :damaged { fail Damaged {} }
     if e.cause is not :missing { fail e }
   }
 

@@ -1,7 +1,8 @@
 // These tests stop the real main and start it again, on a simulated disk.
 import time
 import server/scenarios {
-  checkpoint, kill, power_loss, run_command, send_sigterm, start, udp_connect_to, wait,
+  DiskFault, checkpoint, kill, power_loss, read_file_bytes, remove_file, run_command, send_sigterm,
+  set_disk_fault, start, udp_connect_to, wait, write_file,
 }
 import ./clients { accept, ask, receive, send }
 import ./main
@@ -191,5 +192,105 @@ test "a controller that has been heard from can't be left out" {
     expect refusal("power,lid", exit_code: 2).contains("radio,timer")
     start(options(five_controllers))
     expect send("radio", "clear radio 1") == "ignored radio 1 last=1\n"
+  })
+}
+
+test "a message that can't be saved isn't answered, announced or logged, and the server exits" {
+  fault = each(DiskFault.full, DiskFault.error)
+  with_data(() => {
+    accept("lid", "clear lid 1")
+    accept("power", "suspending power 1 1")
+    accept("power", "suspended power 2 1")
+    since = checkpoint()
+    set_disk_fault(fault)
+    expect send("power", "resumed power 3 1") == ""
+    expect receive("power") == "" and receive("lid") == ""
+    expect since.exit_codes() == [1]
+    expect since.was_logged("couldn't be saved") and not since.was_logged("unknown wake")
+
+    set_disk_fault(:ok)
+    start([])
+    expect ask("status") == ["cycle=1 phase=asleep pending="]
+    expect send("power", "resumed power 3 1") == "ok power 3 cycle=1 wake=unknown\n"
+  })
+}
+
+const log_file = "runs/soak/run.0"
+const spare_file = "runs/soak/run.1"
+
+// The log is followed by zeros, which are room for later records.
+fn written_log() -> List<u8> {
+  log = read_file_bytes(log_file) else panic("there's a log")
+  last = log.find_last_where(byte => byte != 0) else panic("it has a record")
+  copy log[..last + 1]
+}
+
+test "a last write that was cut short is dropped, and can be sent again" {
+  kept_bytes = each(1, 10, 40)
+  with_data(() => {
+    accept("power", "suspending power 1 1")
+    end = written_log().size
+    accept("lid", "pending lid 1")
+    expect receive("lid") == "verdict lid cycle=1 abort=lid\n"
+    kill()
+    write_file(log_file, written_log()[..end + kept_bytes])
+    start([])
+    expect ask("status") == ["cycle=1 phase=entering pending="]
+    accept("lid", "pending lid 1")
+    restart(:power_loss)
+    expect ask("history") == ["cycle=1 abort=lid sources=lid", "end"]
+  })
+}
+
+type Damage =
+  | early_byte
+  | middle_byte
+  | last_record
+  | emptied
+  | both_emptied
+  | removed
+  | both_removed
+
+fn damage_run(damage: Damage) {
+  var log = written_log()
+  match damage {
+    :early_byte => log[20] ^= 1
+    :middle_byte => log[log.size / 2] ^= 1
+    :last_record => log[log.size - 30] ^= 1
+    :emptied | :both_emptied | :removed | :both_removed => log.clear()
+  }
+
+  write_file(log_file, log)
+  if damage is :both_emptied { write_file(spare_file, []) }
+  if damage is :removed | :both_removed { remove_file(log_file) }
+  if damage is :both_removed { remove_file(spare_file) }
+}
+
+test "a damaged run is refused, and left as it is" {
+  damage = each(Damage.all)
+  with_data(() => {
+    wake_by_lid()
+    kill()
+    damage_run(damage)
+    expect refusal(five_controllers, exit_code: 1).contains("damaged")
+  })
+}
+
+test "a fresh run doesn't begin among other files" {
+  scenarios.run(main.main, autostart: false, files: [("runs/soak/old-run.0", "")], () => {
+    expect refusal(five_controllers, exit_code: 1).contains("isn't empty")
+  })
+}
+
+test "a start on a full disk is refused, and a later one carries on" {
+  with_data(() => {
+    wake_by_lid()
+    kill()
+    set_disk_fault(:full)
+    result = run_command(options("timer,lid,power").join(" "))
+    expect result.exit_code == 1 and result.stdout == ""
+    set_disk_fault(:ok)
+    start([])
+    expect ask("history") == ["cycle=1 wake=lid sources=lid,timer", "end"]
   })
 }

@@ -26,6 +26,10 @@ pub Record is Bytes { is_saved = true }
 // What was read isn't anything that the server could have saved.
 pub data Damaged {}
 
+pub Damaged is Shown {
+  fn text(self) -> LogLine { "the run in the --data folder is damaged" }
+}
+
 pub data Run {
   controllers: Map<Source, Controller> = Map(),
   phase: Phase = :awake,
