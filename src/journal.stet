@@ -13,10 +13,11 @@ const log_name = "run"
 // emptied would look like one whose first start was cut short.
 const marker_name = "run.begun"
 
-pub unique type Journal { log: wal.BlockingLog, lock: io.Lock }
+pub unique type Journal { log: wal.BlockingLog, lock: io.Lock, roster: Roster }
 
-// Takes the folder for this server, and returns the run that's in it.
-pub fn open(folder: Path, roster: Roster) -> (Journal, Run) {
+// Takes the folder for this server, and returns the run that's in it. The log isn't compacted
+// until it has grown by `min_growth` bytes.
+pub fn open(folder: Path, roster: Roster, min_growth: Int) -> (Journal, Run) {
   io.make_folders(folder)
   lock = io.lock("{folder}/", 0s) catch io.Error { reason: :busy, .. } {
     fail error.other("another server is using {folder}")
@@ -29,12 +30,13 @@ pub fn open(folder: Path, roster: Roster) -> (Journal, Run) {
   run = reader.finish()
 
   // A log that couldn't be found just now mustn't turn out to have records.
-  log = wal.open_blocking(folder, log_name, _ => not saved_names.is_empty())
+  var log = wal.open_blocking(folder, log_name, _ => not saved_names.is_empty())
   if not log.is_ok() {
     fail error.other("the disk has no room to open the run in {folder}")
   }
 
-  var journal = Journal { log, lock }
+  log.set_checkpoint_size(min_growth)
+  var journal = Journal { log, lock, roster }
   if saved_names != roster.names { journal.append(:priority(roster.names)) }
   _ = io.open_to_write("{folder}/{marker_name}")
   (journal, run)
@@ -66,5 +68,15 @@ fn read_log(folder: Path, roster: Roster) -> Reader {
 
 // Returns once the facts would survive a power cut.
 pub fn Journal.save(edit self, take facts: List<Fact>) { @append(:facts(facts)) }
+
+// Once the log has grown enough, replaces it with the facts that `describe` gives, which have to be
+// the whole run. So a start takes time for each cycle, and not for each message. If that fails, the
+// old log stays in use.
+pub fn Journal.compact_if_due(edit self, describe: fn(fn(take Fact))) {
+  @log.checkpoint_if_due(put => {
+    put(bytes.encode(Record.priority(@roster.names)))
+    describe(fact => put(bytes.encode(Record.facts([fact]))))
+  })
+}
 
 fn Journal.append(edit self, record: Record) { @log.append(bytes.encode(record)) }

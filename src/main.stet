@@ -24,14 +24,17 @@ data Options is cli.Cli {
 } where port != query_port, "--port and --query-port have to differ"
 
 // The exit code is 2 for a bad option, and 1 for any other failure.
-pub fn main() -> u8 {
+pub fn main() -> u8 { run(min_log_growth: 4 << 20) }
+
+// Tests pass less, to have the log compacted often.
+pub fn run(min_log_growth: Int) -> u8 {
   options = cli.read<Options>("wake-arbiter") catch e { return cli.report(e) }
   roster = Roster.parse(options.priority) catch e {
     return cli.report(cli.invalid("wake-arbiter", "{e}"))
   }
 
   _serving = serving.begin()
-  serve(options, roster) catch e {
+  serve(options, roster, min_log_growth) catch e {
     return io.report(if e is LeftOut(_) { 2 } else { 1 }, "wake-arbiter: {e}")
   }
 
@@ -39,11 +42,11 @@ pub fn main() -> u8 {
 }
 
 // Returns once it's told to stop.
-fn serve(options: Options, roster: Roster) {
+fn serve(options: Options, roster: Roster, min_log_growth: Int) {
   // These come first, so that a start that can't have its ports leaves the folder alone.
   controllers = net.listen_udp(host, options.port)
   engineers = net.listen_udp(host, options.query_port)
-  var (owner, kept) = begin_run(options.data, roster)
+  var (owner, kept) = begin_run(options.data, roster, min_log_growth)
   Console.line("ready")
   tasks.cancel_when(
     () => {
@@ -54,8 +57,8 @@ fn serve(options: Options, roster: Roster) {
   )
 }
 
-fn begin_run(data: cli.File?, roster: Roster) -> (Owner, Journal?) {
+fn begin_run(data: cli.File?, roster: Roster, min_log_growth: Int) -> (Owner, Journal?) {
   folder = data else return (Owner.new(roster), none)
-  (kept, run) = journal.open(folder.path(), roster)
-  (Owner.restore(roster, run), kept)
+  (kept, so_far) = journal.open(folder.path(), roster, min_log_growth)
+  (Owner.restore(roster, so_far), kept)
 }

@@ -10,7 +10,7 @@ import ./journal { Journal }
 import ./replies
 import ./requests { Query, Request }
 import ./roster { Roster }
-import ./saved { Controller, Damaged, Run }
+import ./saved { Controller, Damaged, Fact, Run }
 
 // The history grows by moving to a list of twice the size, which takes this much for each cycle.
 const growth_bytes_per_cycle = 128
@@ -73,10 +73,23 @@ fn Owner.handle(
   if was_accepted and edit kept is some(disk) {
     controller = Controller { last: message.sequence, address: sender.endpoint() }
     disk.save(saved.changes(@arbiter.board, message.source, controller))
+    disk.compact_if_due(put => @describe(put))
   }
 
   if @arbiter.board.recorded(undecided) is some(cycle) { @log(cycle) }
   datagrams
+}
+
+// The controllers come first, so that a reader knows of any that are left out before it needs them.
+fn Owner.describe(self, put: fn(take Fact)) {
+  for source, last in @arbiter.last_accepted {
+    address = @addresses.get(source) else panic("it has been heard from")
+    put(:controller(source, Controller { last, address: address.endpoint() }))
+  }
+
+  for cycle in @arbiter.board.history { put(:cycle(cycle)) }
+
+  put(saved.position(@arbiter.board))
 }
 
 fn Owner.answer(self, query: Query) -> Text {

@@ -16,8 +16,8 @@ fn options(priority: Str) -> List<Text> {
 }
 
 // Each controller gets a socket of its own name, and so does "engineer".
-fn with_data(scenario: fn()) {
-  scenarios.run(main.main, autostart: false, () => {
+fn with_data(min_log_growth: Int = 1 << 20, scenario: fn()) {
+  scenarios.run(() => main.run(min_log_growth), autostart: false, () => {
     start(options(five_controllers))
     for name in five_controllers.split(',') { udp_connect_to(name, 8090) }
     udp_connect_to("engineer", 8091)
@@ -292,5 +292,27 @@ test "a start on a full disk is refused, and a later one carries on" {
     set_disk_fault(:ok)
     start([])
     expect ask("history") == ["cycle=1 wake=lid sources=lid,timer", "end"]
+  })
+}
+
+test "a compacted log has the whole run, and doesn't grow with each message" {
+  with_data(min_log_growth: 1, () => {
+    wake_by_lid()
+    accept("radio", "pending radio 1")
+    accept("power", "suspending power 4 2")
+    history = send("engineer", "history")
+    for sequence in 1..=100 { accept("keypad", "clear keypad {sequence}") }
+
+    kill()
+    expect files().values().sum(file => file.count(byte => byte != 0)) < 2000
+    expect refusal("power,keypad,radio", exit_code: 2).contains("timer,lid")
+    start(options("timer,radio,keypad,lid,power"))
+    expect send("engineer", "history") == history
+    expect ask("status") == ["cycle=2 phase=entering pending=radio"]
+    expect send("lid", "pending lid 1") == "ignored lid 1 last=1\n"
+    accept("power", "cancelled power 5 2")
+    for name in five_controllers.split(',') {
+      expect receive(name) == "verdict {name} cycle=2 abort=unknown\n"
+    }
   })
 }
