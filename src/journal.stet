@@ -2,6 +2,7 @@
 import bytes
 import error
 import io
+import server/config
 import server/wal
 import ./reading { Reader }
 import ./roster { Roster }
@@ -12,6 +13,10 @@ const log_name = "run"
 // This empty file is made once the log has its first record. Without it, a log that had been
 // emptied would look like one whose first start was cut short.
 const marker_name = "run.begun"
+
+// This is less than the owner asks for, so a run that went on until it was full still opens, with
+// the log's buffers beside it. It's enough for the history to move to a list of twice the size.
+const growth_bytes_per_cycle = 96
 
 pub unique type Journal { log: wal.BlockingLog, lock: io.Lock, roster: Roster }
 
@@ -53,17 +58,30 @@ fn check_is_unused(folder: Path) {
 }
 
 fn read_log(folder: Path, roster: Roster) -> Reader {
-  var reader = Reader.new(roster)
+  var reader = Reader.new(roster), fits = true
   wal.read(folder, log_name, encoded => {
     record = bytes.try_decode<Record>(encoded) else return false
+    fits = has_room_for(record, reader.run.history.size)
+    if not fits { return false }
     reader.read(record) catch Damaged {} { return false }
     true
   }) catch e {
+    if not fits {
+      fail error.other("the run in {folder} doesn't fit in the memory limit")
+    }
+
     if e.cause is :damaged { fail Damaged {} }
     if e.cause is not :missing { fail e }
   }
 
   reader
+}
+
+// Like the owner, this asks only before the history grows. Afterward the room has been used.
+fn has_room_for(record: Record, cycles: Size) -> Bool {
+  :facts(facts) = record else return true
+  adds_cycle = facts.any(fact => fact is :cycle(cycle) and cycle.number > cycles)
+  not adds_cycle or config.has_memory_for_growth(cycles * growth_bytes_per_cycle)
 }
 
 // Returns once the facts would survive a power cut.

@@ -1,58 +1,8 @@
 #!/usr/bin/env python3
 """Runs the built server on real sockets, with the largest roster and then with little memory."""
-import contextlib
-import itertools
-import os
-import socket
 import subprocess
 
-PORT = int(os.environ["PORT"])
-QUERY_PORT = PORT + 1
-sequence = itertools.count(1)
-
-
-def command(names):
-    ports = ["--port", str(PORT), "--query-port", str(QUERY_PORT)]
-    return [os.environ["PROGRAM"], "--priority", ",".join(names), *ports]
-
-
-@contextlib.contextmanager
-def server(names, log=None, **env):
-    process = subprocess.Popen(
-        command(names), stdout=subprocess.PIPE, stderr=log, env={**os.environ, **env}
-    )
-    try:
-        assert process.stdout.readline() == b"ready\n"
-        yield
-        process.terminate()
-        assert process.wait(10) == 0
-    finally:
-        process.kill()
-
-
-def connect(port):
-    client = socket.socket(socket.AF_INET, socket.SOCK_DGRAM)
-    client.settimeout(10)
-    client.connect(("127.0.0.1", port))
-    return client
-
-
-def receive(client):
-    return client.recv(65536).decode()
-
-
-def ask(client, text):
-    client.send(text.encode())
-    return receive(client)
-
-
-def report(client, verb, name, cycle=""):
-    return ask(client, f"{verb} {name} {next(sequence)} {cycle}")
-
-
-def accept(client, verb, name, cycle=""):
-    answer = report(client, verb, name, cycle)
-    assert answer.startswith(f"ok {name} "), answer
+from harness import PORT, QUERY_PORT, accept, ask, command, connect, receive, report, server
 
 
 def largest_roster():

@@ -1,0 +1,66 @@
+#!/usr/bin/env python3
+"""Restarts the built server on a run that filled its memory, and on one of 300,000 cycles."""
+import itertools
+import os
+import pathlib
+import subprocess
+import time
+
+from harness import PORT, QUERY_PORT, accept, ask, command, connect, quick_folder, receive, report, server
+
+
+def contents(folder):
+    return {path.name: path.read_bytes() for path in pathlib.Path(folder).iterdir()}
+
+
+def full_run(folder):
+    """The last cycle is still under way when memory runs short."""
+    names = ["lid", "timer"]
+    lid, timer, engineer = connect(PORT), connect(PORT), connect(QUERY_PORT)
+    with server(names, subprocess.DEVNULL, folder, STET_MEMORY="16M"):
+        for cycle in itertools.count(1):
+            answer = report(lid, "suspending", "lid", cycle)
+            if not answer.startswith("ok "):
+                break
+            accept(lid, "pending", "lid")
+            assert receive(lid) == f"verdict lid cycle={cycle} abort=lid\n"
+
+        assert answer.startswith("full lid ") and cycle > 10_000, (answer, cycle)
+        history = ask(engineer, "history")
+
+    last = cycle - 1
+    with server(names, None, folder, STET_MEMORY="16M"):
+        assert ask(engineer, "history") == history
+        assert ask(engineer, "status") == f"cycle={last} phase=aborting pending=\n"
+        assert ask(timer, "pending timer 1") == "ok timer 1\n"
+        assert ask(timer, f"suspended timer 2 {last}") == f"ok timer 2 cycle={last} abort=lid\n"
+        assert ask(engineer, "history").startswith(f"cycle={last} abort=lid sources=lid,timer ")
+
+
+def long_run(folder):
+    lid, engineer = connect(PORT), connect(QUERY_PORT)
+    queries = ["status", "history", "history before=150000", "history before=11"]
+    with server(["lid"], subprocess.DEVNULL, folder):
+        for cycle in range(1, 300_001):
+            accept(lid, "suspending", "lid", cycle)
+            accept(lid, "pending", "lid")
+            assert receive(lid) == f"verdict lid cycle={cycle} abort=lid\n"
+        answers = [ask(engineer, query) for query in queries]
+
+    before = contents(folder)
+    assert sum(map(len, before.values())) < 150 * 300_000
+    for limit in ["16M", "24M", "40M"]:
+        env = {**os.environ, "STET_MEMORY": limit}
+        result = subprocess.run(command(["lid"], folder), capture_output=True, timeout=60, env=env)
+        assert (result.returncode, result.stdout) == (1, b""), result
+        assert b"memory limit" in result.stderr and contents(folder) == before
+
+    started = time.monotonic()
+    with server(["timer", "lid"], None, folder):
+        assert time.monotonic() - started < 10
+        assert [ask(engineer, query) for query in queries] == answers
+
+
+for check in [full_run, long_run]:
+    with quick_folder() as folder:
+        check(folder)
