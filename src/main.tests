@@ -1,6 +1,8 @@
 // These tests run the real main on a simulated network and clock.
 import time
-import server/scenarios { wait, checkpoint, run_command, send_sigterm, udp_connect_to, write_bytes }
+import server/scenarios {
+  power_loss, start, wait, checkpoint, run_command, send_sigterm, udp_connect_to, write_bytes,
+}
 import ./arbiter { Message }
 import ./board { Source }
 import ./clients { accept, ask, receive, send }
@@ -330,7 +332,7 @@ fn Protocol.position(self) -> Text {
 }
 
 fn Protocol.status(self) -> Text {
-  "{@position()} pending={names([Source(0), 1, 2].filter(source => @rules.pending[source]))}"
+  "{@position()} pending={names(@rules.priority.filter(source => @rules.pending[source]))}"
 }
 
 fn Protocol.newest_page(self) -> List<Text> {
@@ -393,6 +395,17 @@ fn exchange(sender: Str, text: Str) -> List<(Text, Text)> {
 }
 
 // Each move comes from any of the three sockets, so controllers move about and share addresses.
+fn Protocol.compare(edit self, moves: [(Controller, Move)]) {
+  for (socket, move) in moves {
+    sender = controllers[socket]
+    message = @rules.message_for(move)
+    expect exchange(sender, datagram_for(message)).sorted() == @receive(sender, message).sorted()
+    expect ask("status") == [@status()]
+  }
+
+  expect ask("history") == @newest_page()
+}
+
 type Rounds = List<[(Controller, Move); 8]> where it.size <= 8
 
 test "every datagram, query and log line agrees with a plain model" (rounds: Rounds) {
@@ -401,16 +414,46 @@ test "every datagram, query and log line agrees with a plain model" (rounds: Rou
     var protocol = Protocol {}
     for name in controllers { accept(name, "clear {name} 10") }
 
-    for moves in rounds {
-      for (socket, move) in moves {
-        sender = controllers[socket]
-        message = protocol.rules.message_for(move)
-        expect exchange(sender, datagram_for(message)).sorted()
-          == protocol.receive(sender, message).sorted()
-        expect ask("status") == [protocol.status()]
-      }
+    for moves in rounds { protocol.compare(moves) }
 
-      expect ask("history") == protocol.newest_page()
+    expect since.log_lines() == protocol.log
+  })
+}
+
+// Before each round the server stops, by a power cut or by SIGTERM, and starts with a new order.
+type Ordering = Int where 0 <= it < 6
+type Restarts = List<(Bool, Ordering, [(Controller, Move); 6])> where it.size <= 6
+
+const orderings: [[Source; 3]; 6] = [
+  [0, 1, 2],
+  [0, 2, 1],
+  [1, 0, 2],
+  [1, 2, 0],
+  [2, 0, 1],
+  [2, 1, 0],
+]
+
+test "a run agrees with the model through restarts and changes of priority" (restarts: Restarts) {
+  min_log_growth = each(1, 1 << 20)
+  options: List<Text> = ["--port", "8090", "--query-port", "8091", "--data", "data", "--priority"]
+  scenarios.run(() => run(min_log_growth), autostart: false, () => {
+    start(options + [controllers.join(",")])
+    for name in controllers {
+      udp_connect_to(name, 8090)
+      accept(name, "clear {name} 10")
+    }
+
+    udp_connect_to("engineer", 8091)
+    since = checkpoint()
+    var protocol = Protocol {}
+    for (loses_power, ordering, moves) in restarts {
+      history = send("engineer", "history")
+      if loses_power { power_loss() }
+      protocol.rules.priority = orderings[ordering]
+      start(options + [names(protocol.rules.priority)])
+      expect send("engineer", "history") == history
+      expect ask("status") == [protocol.status()]
+      protocol.compare(moves)
     }
 
     expect since.log_lines() == protocol.log

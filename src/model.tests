@@ -11,6 +11,7 @@ pub data Move { source: Controller, sequence_offset: Offset, action: Action }
 
 // The rules, from the words of SPEC.md and README.md. It counts steps instead of keeping a phase.
 pub data Model {
+  priority: [Source; 3] = [0, 1, 2],  // a restart may change this, and nothing else
   last: [Sequence; 3] = [10; 3],
   steps_taken: Size = 0,  // three for each cycle
   pending: [Bool; 3] = [false; 3],
@@ -66,7 +67,7 @@ fn Model.notify(edit self, notice: Notice) -> Bool {
   if position > @steps_taken { return false }
   @steps_taken += 1
   if notice.step is :resumed {
-    sources = [Source(0), 1, 2].filter(source => @pending[source])
+    sources = @priority.filter(source => @pending[source])
     @history.push((if sources.is_empty() { :unknown_wake } else { :wake(sources[0]) }, sources))
     @pending = [false; 3]
   }

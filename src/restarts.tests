@@ -316,3 +316,54 @@ test "a compacted log has the whole run, and doesn't grow with each message" {
     }
   })
 }
+
+// Sends a message once, and returns whether it was acknowledged. Every verdict that its controller
+// hears is added to `told`.
+fn deliver(text: Str, edit told: Set<Text>) -> Bool {
+  name = text.words().list()[1]
+  var answer = send(name, text), is_acknowledged = false
+  while not answer.is_empty() {
+    expect not answer.starts_with("early ")
+    if answer.cut_text(" cycle=").1 is some(verdict) { told.add("cycle={verdict.trim()}") }
+    if not answer.starts_with("verdict ") { is_acknowledged = true }
+    answer = receive(name)
+  }
+
+  is_acknowledged
+}
+
+const two_cycles = [
+  "suspending power 1 1",
+  "pending radio 1",
+  "pending lid 1",
+  "suspending power 2 2",
+  "suspended power 3 2",
+  "pending timer 1",
+  "resumed power 4 2",
+]
+
+test "whatever fails, from the first start on, nothing that was acknowledged is lost" {
+  min_log_growth = each(1, 1 << 20)
+  scenarios.run(() => main.run(min_log_growth), autostart: false, () => {
+    var told = Set<Text>(), done = 0
+    for name in five_controllers.split(',') { udp_connect_to(name, 8090) }
+    udp_connect_to("engineer", 8091)
+    simulate(() => {
+      start(options(five_controllers))
+      while done < 3 and deliver(two_cycles[done], edit told) { done += 1 }
+
+      kill()
+      start(options("timer,lid,radio,power"))
+      while done < two_cycles.size and deliver(two_cycles[done], edit told) { done += 1 }
+    })
+
+    restart(:power_loss)
+    for text in two_cycles[..done] { expect send("keypad", text).starts_with("ignored ") }
+    for text in two_cycles[done..] { expect deliver(text, edit told) }
+
+    restart(:power_loss)
+    expect ask("history")
+      == ["cycle=2 wake=timer sources=timer", "cycle=1 abort=radio sources=radio,lid", "end"]
+    expect told.keys().sorted() == ["cycle=1 abort=radio", "cycle=2 wake=timer"]
+  })
+}
