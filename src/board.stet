@@ -65,6 +65,15 @@ pub fn Board.new() -> Board { Board {} }
 
 // Returns none if no board could be in that state.
 pub fn Board.restore(phase: Phase, take pending: Set<Source>, take history: List<Cycle>) -> Board? {
+  claim if result is some(board) {
+    board.phase == phase and board.pending == pending and board.history == history
+  }
+
+  // Whatever a board was in can be restored.
+  claim every board: Board {
+    if board.phase == phase and board.history == history { result is not none }
+  }
+
   if phase is :aborting and history.last()?.verdict is not some(:abort(_)) { return none }
   for at, cycle in history {
     reason: Source? = if cycle.verdict is :wake(source) | :abort(source) { source } else { none }

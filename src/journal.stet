@@ -85,7 +85,15 @@ fn has_room_for(record: Record, cycles: Size) -> Bool {
 }
 
 // Returns once the facts would survive a power cut.
-pub fn Journal.save(edit self, take facts: List<Fact>) { @append(:facts(facts)) }
+pub fn Journal.save(edit self, facts: [Fact]) {
+  claim if succeeds {
+    any wal.BlockingLog.append(_, encoded) returned _ {
+      bytes.try_decode<Record>(encoded) is some(:facts(written)) and written == facts
+    }
+  }
+
+  @append(:facts(copy facts))
+}
 
 // Once the log has grown enough, replaces it with the facts that `describe` gives, which have to be
 // the whole run. So a start takes time for each cycle, and not for each message. If that fails, the

@@ -36,6 +36,22 @@ pub type Owner {
 pub fn Owner.new(roster: Roster) -> Owner { Owner { roster } }
 
 pub fn Owner.restore(roster: Roster, take run: Run) -> Owner fails Damaged {
+  // A restart isn't an event. The owner has just what was saved.
+  claim if succeeds {
+    identical(result.roster, roster) and saved.has_board(old run, result.arbiter.board)
+  }
+
+  claim if succeeds {
+    every source: Source {
+      if (old run).controllers.get(source) is some(controller) {
+        result.arbiter.last_accepted.get(source) == controller.last
+          and result.addresses.get(source) == :saved(controller.address)
+      } else {
+        not has_heard_from(result.arbiter, source)
+      }
+    }
+  }
+
   Run { controllers, phase, pending, history: cycles } = take run
   restored = Board.restore(phase, pending, cycles) else fail Damaged {}
   var last_accepted = Map<Source, Sequence>(), addresses = Map<Source, Address>()
@@ -66,6 +82,30 @@ fn Owner.handle(
   sender: Address,
   message: Message,
 ) -> List<Datagram> {
+  // The message is received once, and what's sent is what that gave.
+  claim Owner.receive.calls.size == 1
+  claim before Owner.receive(_, from, passed) { from == sender and passed == message }
+  claim if succeeds {
+    last Owner.receive returned datagrams and result == datagrams
+  }
+
+  // An accepted message isn't answered, announced or logged until it's saved, and no other is
+  // saved.
+  claim (kept is none) == (old kept is none)
+  claim if succeeds and kept is not none and has_accepted(old self, self, message) {
+    any Journal.save(_, facts) returned _ {
+      facts == saved.changes(@arbiter.board, message.source, Controller {
+        last: message.sequence,
+        address: sender.endpoint(),
+      })
+    }
+  }
+
+  claim before Owner.log(_, _) { old kept is none or Journal.save returned _ }
+  claim if kept is none or not has_accepted(old self, self, message) {
+    Journal.save never called and Journal.compact_if_due never called
+  }
+
   last = @arbiter.last_accepted.get(message.source)
   undecided = @arbiter.board.history.size + 1
   datagrams = @receive(sender, message)

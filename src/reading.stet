@@ -1,6 +1,4 @@
 // Reads a run's records for a roster, which may not be the one that they were saved with.
-must not panic
-
 import ./board { Cycle, Source, Verdict }
 import ./roster { Roster }
 import ./saved { Damaged, Fact, Record, Run }
@@ -13,6 +11,14 @@ pub type Reader {
   pub readonly run: Run = Run {},
   left_out: Set<Text> = Set(),
 }
+  // A source's new place has the name that it was saved under.
+  claim @places.size == @names.size and every at, name in @names {
+    if @places[at] is some(place) {
+      @roster.names.get(place) == name
+    } else {
+      not @roster.names.has(name)
+    }
+  }
 
 // The controllers that have had a message accepted, but aren't in the roster.
 pub data LeftOut { names: List<Text> }
@@ -26,6 +32,8 @@ pub LeftOut is Shown {
 pub fn Reader.new(roster: Roster) -> Reader { Reader { roster } }
 
 pub fn Reader.read(edit self, take record: Record) fails Damaged {
+  claim never panics
+
   match take record {
     :priority(names) => {
       @places = names.map(name => @roster.find(name))
@@ -51,8 +59,37 @@ pub fn Reader.finish(take self) -> Run fails LeftOut {
   take @run
 }
 
-// A cycle's sources keep their order, whatever the priorities are now.
+spec fn moves(places: [Source?], was: Source, now: Source) -> Bool {
+  was < places.size and places[was] == now
+}
+
+spec fn moves_each(places: [Source?], was: [Source], now: [Source]) -> Bool {
+  was.size == now.size and every at, source in was { moves(places, source, now[at]) }
+}
+
+spec fn moves_verdict(places: [Source?], was: Verdict, now: Verdict) -> Bool {
+  match was {
+    :wake(source) => now is :wake(moved) and moves(places, source, moved)
+    :abort(source) => now is :abort(moved) and moves(places, source, moved)
+    :unknown_wake | :unknown_abort => now == was
+  }
+}
+
 fn renumber(fact: Fact, places: [Source?]) -> Fact fails Damaged {
+  // Only the sources' numbers change. A cycle's keep their order, whatever the priorities are now.
+  claim if succeeds {
+    match fact {
+      :controller(source, was) =>
+        result is :controller(moved, now) and now == was and moves(places, source, moved)
+      :position(was, pending) =>
+        result is :position(now, moved) and now == was and moves_each(places, pending, moved)
+      :cycle(was) => result is :cycle(now)
+        and (now.number, now.began, now.ended) == (was.number, was.began, was.ended)
+        and moves_verdict(places, was.verdict, now.verdict)
+        and moves_each(places, was.sources, now.sources)
+    }
+  }
+
   match fact {
     :controller(source, controller) => :controller(place_of(source, places), controller)
     :position(phase, pending) => :position(phase, places_of(pending, places))

@@ -7,7 +7,7 @@ must not panic
 import addr
 import bytes { Bytes }
 import ./arbiter { Sequence }
-import ./board { Board, Cycle, Phase, Source }
+import ./board { Board, Cycle, Event, Phase, Source }
 
 // What's known of a controller from its last accepted message.
 pub data Controller { last: Sequence, address: addr.Endpoint }
@@ -37,6 +37,10 @@ pub data Run {
   history: List<Cycle> = [],
 }
 
+pub spec fn has_board(run: Run, board: Board) -> Bool {
+  run.phase == board.phase and run.pending == board.pending and run.history == board.history
+}
+
 pub fn position(board: Board) -> Fact { :position(board.phase, board.pending.keys()) }
 
 // All that a message from this controller can have changed. An abort gains sources after its
@@ -48,6 +52,10 @@ pub fn changes(board: Board, source: Source, controller: Controller) -> List<Fac
 }
 
 pub fn Run.add(edit self, take fact: Fact) fails Damaged {
+  // No fact drops a cycle, or changes any but the newest.
+  claim @history.size >= (old @history).size
+    and every at in 1..(old @history).size { @history[at - 1] == (old @history)[at - 1] }
+
   match take fact {
     :controller(source, controller) => @controllers[source] = controller
     :position(phase, pending) => (@phase, @pending) = (phase, Set.of(pending))
@@ -59,4 +67,32 @@ pub fn Run.add(edit self, take fact: Fact) fails Damaged {
       fail Damaged {}
     }
   }
+}
+
+// This is only here for its claim: if a run is up to date, then it still is after any event, once
+// that event's changes have been added to it.
+pub fn changes_are_complete(
+  take run: Run,
+  take board: Board,
+  source: Source,
+  event: Event,
+  now: Moment,
+  controller: Controller,
+) -> ProofOnly<Bool> {
+  proved require has_board(run, board)
+  claim succeeds and result
+
+  spec before = run.controllers
+  _ = board.apply(source, event, now)
+
+  // The facts are added one by one, since a loop would need an invariant for each.
+  facts = changes(board, source, controller)
+  run.add(facts[0])
+  run.add(facts[1])
+  if facts.size > 2 { run.add(facts[2]) }
+  proof_only(
+    facts.size <= 3 and has_board(run, board) and every other: Source {
+      run.controllers.get(other) == if other == source { controller } else { before.get(other) }
+    }
+  )
 }
