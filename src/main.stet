@@ -34,7 +34,14 @@ pub fn run(min_log_growth: Int) -> u8 {
   }
 
   _serving = serving.begin()
-  serve(options, roster, min_log_growth) catch e {
+
+  // These come first, so that a start that can't have its ports leaves the folder alone.
+  controllers = net.listen_udp(host, options.port)
+  engineers = net.listen_udp(host, options.query_port)
+  {
+    var (owner, kept) = begin_run(options.data, roster, min_log_growth)
+    serve(edit owner, edit kept, controllers, engineers)
+  } catch e {
     return io.report(if e is LeftOut(_) { 2 } else { 1 }, "wake-arbiter: {e}")
   }
 
@@ -42,11 +49,7 @@ pub fn run(min_log_growth: Int) -> u8 {
 }
 
 // Returns once it's told to stop.
-fn serve(options: Options, roster: Roster, min_log_growth: Int) {
-  // These come first, so that a start that can't have its ports leaves the folder alone.
-  controllers = net.listen_udp(host, options.port)
-  engineers = net.listen_udp(host, options.query_port)
-  var (owner, kept) = begin_run(options.data, roster, min_log_growth)
+fn serve(edit owner: Owner, edit kept: Journal?, controllers: net.Socket, engineers: net.Socket) {
   Console.line("ready")
   tasks.cancel_when(
     () => {

@@ -1,4 +1,5 @@
 // These tests stop the real main and start it again, on a simulated disk.
+import io
 import time
 import server/scenarios {
   DiskFault, checkpoint, kill, power_loss, read_file_bytes, remove_file, run_command, send_sigterm,
@@ -15,9 +16,14 @@ fn options(priority: Str) -> List<Text> {
   ["--priority", priority, "--port", "8090", "--query-port", "8091", "--data", "runs/soak"]
 }
 
+// If main fails, the process logs that and exits with 1. A closure's failure would end the test.
+fn run_main(min_log_growth: Int) -> u8 {
+  main.run(min_log_growth) catch e { io.report(1, "error: {e}") }
+}
+
 // Each controller gets a socket of its own name, and so does "engineer".
 fn with_data(min_log_growth: Int = 1 << 20, scenario: fn()) {
-  scenarios.run(() => main.run(min_log_growth), autostart: false, () => {
+  scenarios.run(() => run_main(min_log_growth), autostart: false, () => {
     start(options(five_controllers))
     for name in five_controllers.split(',') { udp_connect_to(name, 8090) }
     udp_connect_to("engineer", 8091)
@@ -344,7 +350,7 @@ const two_cycles = [
 
 test "whatever fails, from the first start on, nothing that was acknowledged is lost" {
   min_log_growth = each(1, 1 << 20)
-  scenarios.run(() => main.run(min_log_growth), autostart: false, () => {
+  scenarios.run(() => run_main(min_log_growth), autostart: false, () => {
     var told = Set<Text>(), done = 0
     for name in five_controllers.split(',') { udp_connect_to(name, 8090) }
     udp_connect_to("engineer", 8091)
