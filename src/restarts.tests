@@ -1,5 +1,6 @@
 // These tests stop the real main and start it again, on a simulated disk.
 import io
+import tasks
 import time
 import server/scenarios {
   DiskFault, checkpoint, kill, power_loss, read_file_bytes, remove_file, run_command, send_sigterm,
@@ -370,6 +371,37 @@ test "whatever fails, from the first start on, nothing that was acknowledged is 
     restart(:power_loss)
     expect ask("history")
       == ["cycle=2 wake=timer sources=timer", "cycle=1 abort=radio sources=radio,lid", "end"]
+
+    // A crash just after the abort was saved can cost it its announcement, but not this answer.
+    expect deliver(two_cycles[0], edit told)
     expect told.keys().sorted() == ["cycle=1 abort=radio", "cycle=2 wake=timer"]
+  })
+}
+
+// Sends a report while an engineer asks for the status. Returns both answers.
+fn report_and_watch(name: Str) -> (Text, Text) {
+  tasks.all(() => send(name, "pending {name} 1"), () => send("{name}'s engineer", "status"))
+}
+
+test "whatever controllers and engineers are told at the same time outlasts a power cut" {
+  names = ["power", "lid", "timer"]
+  with_data(() => {
+    for name in names { udp_connect_to("{name}'s engineer", 8091) }
+
+    told = simulate(() => tasks.map(names, name => report_and_watch(name)))
+    restart(:power_loss)
+    status = send("engineer", "status")
+
+    // An answer that was held up may have arrived since.
+    answers = told.flat_map(((answer, seen)) => [answer, seen])
+      + names.flat_map(name => [receive(name), receive("{name}'s engineer")])
+    for name in names {
+      if answers.any(answer => answer.contains(name)) { expect status.contains(name) }
+
+      // A message that wasn't answered is kept whole or not at all.
+      again = send(name, "pending {name} 1")
+      expect again
+        == if status.contains(name) { "ignored {name} 1 last=1\n" } else { "ok {name} 1\n" }
+    }
   })
 }
