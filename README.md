@@ -3,9 +3,9 @@ A UDP server that says why a simulated board woke. Controllers send it their pen
 
 ## Running it
     stet build
-    tmp/main --priority power,lid,keypad,radio,timer --port 7400 --query-port 7401
+    tmp/main --priority power,lid,keypad,radio,timer --port 7400 --query-port 7401 --data soak
 
-`--priority` lists the controllers, highest priority first, and each is one source. There can be 128, with names of up to 32 letters, digits, `-` or `_`, other than `unknown`. The server prints `ready`, logs aborts and unknown wakes to standard error, and stops on SIGTERM. It listens only on 127.0.0.1, and doesn't check who sent a datagram.
+`--priority` lists the controllers, highest priority first, and each is one source. There can be 128, with names of up to 32 letters, digits, `-` or `_`, other than `unknown`. The server prints `ready`, logs aborts and unknown wakes to standard error, and stops on SIGTERM. It listens only on 127.0.0.1, and doesn't check who sent a datagram. `--data` is optional, and [keeps the run on disk](#keeping-the-run).
 
 To try it, in bash:
 
@@ -31,7 +31,7 @@ A datagram is one line of up to 512 bytes. SEQ is the controller's own sequence 
 
 Send a datagram again until it gets `ok` or `ignored`, and only then send the next. Otherwise one that's overtaken is lost.
 
-A controller that restarts alone gets back in step by itself: if its first `clear` gets `ignored … last=N`, it sends it again as N + 1, and counts on from there. A restart of the server is a fresh run, with no history and no sequence numbers, and the host counts from cycle 1 again.
+A controller that restarts alone gets back in step by itself: if its first `clear` gets `ignored … last=N`, it sends it again as N + 1, and counts on from there. Without `--data`, a restart of the server is a fresh run, with no history and no sequence numbers, and the host counts from cycle 1 again.
 
 A source latches when its report arrives. So a report from suspend entry that's delayed past `suspended` or `cancelled` aborts nothing, and can become a wake reason. To prevent that, have every report answered before the host's next notice is sent. Likewise, a report that overtakes `cancelled` is blamed for the abort.
 
@@ -59,7 +59,24 @@ These go to the query port.
 
 `history` takes any of the filters `kind=wake`, `kind=unknown` or `kind=abort`, `source=NAME` and `before=N`, as in `history kind=abort source=lid`. A cycle's `sources` are all that were pending at its resume, or that latched during its entry, and `source=` matches any of them. `kind=unknown` is for wakes, so an `abort=unknown` is found by `kind=abort`. Follow `more before=N` even after an empty page.
 
-The history is kept in memory, and a restart empties it. Each 100 MB holds about 300,000 cycles, and `STET_MEMORY=2G` sets the limit.
+The whole history is kept in memory, with or without `--data`. Each 100 MB holds about 300,000 cycles, and `STET_MEMORY=2G` sets the limit.
+
+## Keeping the run
+With `--data DIR`, each accepted message is synced to disk before it's answered, so the disk sets the pace. After SIGTERM, a kill or a power cut, a start on the same DIR has the same history, cycle, phase, pending sources, sequence numbers and addresses by the time it prints `ready`. A cycle that was under way goes on, and no verdict is sent or logged again. A message that wasn't answered was kept whole or not at all, so send it again. Without the option, the server writes no files.
+
+**To begin a fresh run,** name a folder that's missing or empty. To reuse the name, stop the server and move or remove the whole folder. The host then counts from cycle 1.
+
+**`--priority` may change** between starts. Names may be added or reordered, and the new order applies to `status` and every later resume. Decided cycles read as before. A name may be left out only if it has never had a datagram accepted in this run. Otherwise the server names it and exits with 2.
+
+**A cycle takes about 65 bytes of disk,** and one more for each source, so 300,000 take about 20 MB, and are ready in under a second. Recent messages take more until they're compacted, so the folder can reach twice that size, or 4 MB more if that's larger. A compaction and a start each make a copy, so allow 250 bytes a cycle, four more for each source, and 10 MB. Answers wait during a compaction, for about 0.1 s at 300,000 cycles.
+
+**The server says why and exits with 1** if:
+- DIR can't be used, another server is using it, or it has other files but no run.
+- The run doesn't fit in the memory limit. One that went on until `full` opens under the same limit.
+- The run is damaged. A last write that a crash cut short is dropped instead, and any remains of it are put in `run.torn`. A file that has lost its end looks the same, so copy the folder only while the server is stopped, and copy all of it.
+- A message can't be saved, as on a full disk. It gets no answer, and no verdict is sent. Make room, and start the server again.
+
+A start that's refused doesn't print `ready`, and leaves the run as it was.
 
 ## What's proved
 These are proved of every message, from when the owner takes it until it has written the datagrams to send (`Owner.receive` in src/owner.stet):
@@ -72,6 +89,14 @@ These are proved of every message, from when the owner takes it until it has wri
 - The answer is `ok` just when the message was accepted. A newer report always is, and so is a newer notice of the next step of a cycle that's under way, or one that cancels its entry, however short memory is. `full` only answers a notice that would begin a cycle, and only when the memory check said that there's no room.
 - The history has every verdict, once and in order, and a cycle's verdict and times never change.
 
+These are proved of keeping the run:
+- With `--data`, the owner logs nothing about an accepted message, and gives out no answer or verdict for it, until its changes have been appended to Stet's write-ahead log, which syncs them. A message that isn't accepted saves nothing.
+- Those changes are complete. Added to a run that was up to date, they give exactly the board and history that the message left, and change that controller's number and address and no other's.
+- When the run that was read is restored, the owner has exactly its history, phase, pending sources, sequence numbers and addresses. The rules above hold from any such state.
+- The table that takes a saved priority list to the new one keeps each name. Renumbering a record by it changes only the sources' numbers, and keeps their order.
+
+The rest of a restart is only tested: reading the records back in order, compaction, dropping a write that was cut short, each refusal to start, that queries write nothing, and that the server stops when a save fails.
+
 These are proved of the steps on either side:
 - If the priority list is accepted, its names keep their order and are all different. If a controller's datagram is accepted by the parser, the message has the controller, number and meaning that it spells. That valid ones are accepted is only tested.
 - The parsers take a datagram as a request, to be accepted or given an error, just when it begins with one of that port's words.
@@ -82,4 +107,4 @@ The proofs are about calls that return, so they don't show that the process has 
 
 That a source has a name in the priority list is checked at run time, whenever a reply is worded. Only a bug could fail that check, and it would stop the server.
 
-The tests compare the rules, and the whole server's datagrams and log, with a plain model, and each abort's blame with what a simulated host really did. They also run several controllers at once on a simulated network that loses, repeats and delays datagrams, and run the built server with the largest roster and until its memory is full.
+The tests compare the rules, and the whole server's datagrams and log, with a plain model, and each abort's blame with what a simulated host really did. They also run several controllers at once on a simulated network that loses, repeats and delays datagrams, and run the built server with the largest roster and until its memory is full. With `--data`, they compare the server with the model through power cuts and changes of priority, inject crashes and disk faults from the first start on, kill the built server as it works, and restart it on a full run and on 300,000 cycles.
