@@ -1,19 +1,18 @@
 # Notes
 
 ## Open questions
-- Should `--data` take a folder that has other files in it, but no run? Only a new or empty one is
-  said to begin a fresh run, and those files could be what's left of a run, so the server exits with 1.
-  A folder that has only `lost+found` counts as empty.
+None.
 
 ## Rules that must always hold
-1. Each completed resume names exactly one reason, and every controller is told the same one.
+1. Each completed resume names exactly one reason, and every controller that isn't retired is told the
+   same one.
 2. That reason is the highest-priority source pending at that moment, or unknown if none was.
 3. A source that latched during suspend entry is recorded as an abort, and that latch is never a wake
    reason.
 4. A datagram whose sequence number isn't newer than the last one accepted from its controller changes
    nothing, not even where that controller's verdicts are sent.
-5. The history has every cycle, once. A cycle's verdict never changes, and every controller is told
-   the same one.
+5. The history has every cycle, once. A cycle's verdict never changes, and every controller that isn't
+   retired is told the same one.
 6. A wake's sources are exactly those that were pending, and an abort's are exactly those that latched
    during its entry.
 7. When memory is short, only a notice that would begin a cycle is refused for it. A cycle that's under
@@ -23,7 +22,10 @@
 9. With `--data`, whatever the server has told anyone survives any stop: no accepted message is lost or
    counted twice, and no verdict changes.
 10. Every rule that holds within a run holds across its restarts.
-11. A start that's refused leaves the run as it was, and a damaged run is never taken for a fresh one.
+11. A start that's refused leaves the run as it was, so it retires nobody and brings nobody back. A
+    damaged run is never taken for a fresh one.
+12. While a controller is retired, no new cycle is blamed on it.
+13. Retiring one controller doesn't change whether any other is pending, or where its verdicts go.
 
 ## Other rules
 - The plain text format in README.md is the team's own format that SPEC.md speaks of.
@@ -44,6 +46,17 @@
 - A query with an unknown or repeated filter is an error.
 - With `--data`, an abort or an unknown wake is logged only once it's saved. A crash just then can cost
   it its log line and its `verdict` datagrams, since a restart repeats neither.
-- A start that leaves out several controllers that have been heard from names them all.
-- The exit code is 0 after SIGTERM, 2 for a bad option or a `--priority` that leaves out a controller
-  that has been heard from, and 1 for any other failure.
+- A folder that has other files in it but no run is refused with 1. One that has only `lost+found`
+  counts as empty.
+- A start that leaves out several controllers that have been heard from, and aren't retired, names them
+  all.
+- Retiring a controller leaves the history as it was, even an abort that's still under way, and
+  `history source=NAME` still finds its cycles.
+- A retired controller keeps its sequence number and its address for when it's brought back.
+- A name in `--retire` that the run has never heard from isn't remembered, and doesn't count toward the
+  128 that may be retired. So the list itself may be longer than that.
+- An abort that lasts through a restart can have up to 256 sources. A page of the history ends early if
+  its next cycle wouldn't fit in the datagram.
+- The exit code is 0 after SIGTERM, and 2 for a bad option, for a start that leaves out a controller that
+  has been heard from without retiring it, or for one that would leave more than 128 retired. It's 1 for
+  any other failure.
