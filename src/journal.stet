@@ -20,31 +20,40 @@ const growth_bytes_per_cycle = 96
 
 pub unique type Journal { log: wal.BlockingLog, lock: io.Lock, roster: Roster }
 
-// Takes the folder for this server, and returns the run that's in it. The log isn't compacted
-// until it has grown by `min_growth` bytes.
-pub fn open(folder: Path, roster: Roster, min_growth: Int) -> (Journal, Run) {
+// Takes the folder for this server, and returns the run that's in it, with a roster that has its
+// retired controllers too. The log isn't compacted until it has grown by `min_growth` bytes.
+pub fn open(
+  folder: Path,
+  priority: Roster,
+  retiring: Set<Text>,
+  min_growth: Int,
+) -> (Journal, Roster, Run) {
   io.make_folders(folder)
   lock = io.lock("{folder}/", 0s) catch io.Error { reason: :busy, .. } {
     fail error.other("another server is using {folder}")
   }
 
   // Opening the log rewrites it. So it's only read at first, in case the start has to be refused.
-  reader = read_log(folder, roster)
-  saved_names = copy reader.names
-  if saved_names.is_empty() { check_is_unused(folder) }
-  run = reader.finish()
+  reader = read_log(folder, priority)
+  saved_roster = copy reader.saved_roster
+  if saved_roster is none { check_is_unused(folder) }
+  (roster, run) = reader.finish(retiring)
 
   // A log that couldn't be found just now mustn't turn out to have records.
-  var log = wal.open_blocking(folder, log_name, _ => not saved_names.is_empty())
+  var log = wal.open_blocking(folder, log_name, _ => saved_roster is not none)
   if not log.is_ok() {
     fail error.other("the disk has no room to open the run in {folder}")
   }
 
   log.set_checkpoint_size(min_growth)
   var journal = Journal { log, lock, roster }
-  if saved_names != roster.names { journal.append(:priority(roster.names)) }
+  record = saved.roster_record(roster)
+  if saved_roster is none { journal.append(record) }
   _ = io.open_to_write("{folder}/{marker_name}")
-  (journal, run)
+
+  // This retires controllers and brings them back, so nothing that can fail may come after it.
+  if saved_roster is some(previous) and previous != record { journal.append(record) }
+  (journal, roster, run)
 }
 
 // A fresh run may only begin in a folder that's empty, but for what a first start has left there.
@@ -100,7 +109,7 @@ pub fn Journal.save(edit self, facts: [Fact]) {
 // old log stays in use.
 pub fn Journal.compact_if_due(edit self, describe: fn(fn(take Fact))) {
   @log.checkpoint_if_due(put => {
-    put(bytes.encode(Record.priority(@roster.names)))
+    put(bytes.encode(saved.roster_record(@roster)))
     describe(fact => put(bytes.encode(Record.facts([fact]))))
   })
 }

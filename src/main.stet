@@ -62,6 +62,6 @@ fn serve(edit owner: Owner, edit kept: Journal?, controllers: net.Socket, engine
 
 fn begin_run(data: cli.File?, roster: Roster, min_log_growth: Int) -> (Owner, Journal?) {
   folder = data else return (Owner.new(roster), none)
-  (kept, so_far) = journal.open(folder.path(), roster, min_log_growth)
-  (Owner.restore(roster, so_far), kept)
+  (kept, with_retired, so_far) = journal.open(folder.path(), roster, Set(), min_log_growth)
+  (Owner.restore(with_retired, so_far), kept)
 }

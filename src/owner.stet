@@ -25,7 +25,7 @@ pub type Owner {
   // where each controller's last accepted message came from
   addresses: Map<Source, Address> = Map(),
 }
-  // Every controller that has had a message accepted can be told a verdict, and no other is.
+  // Only a controller that has had a message accepted has an address. A retired one keeps its own.
   claim every source: Source { @addresses.has(source) == has_heard_from(@arbiter, source) }
 
   // The priorities and the names never change, and the arbiter is never swapped for a fresh one.
@@ -144,7 +144,8 @@ spec fn has_accepted(was: Owner, now: Owner, message: Message) -> Bool {
 }
 
 spec fn tells_everyone(owner: Owner, datagrams: [Datagram], cycle: Cycle) -> Bool {
-  datagrams.size == owner.addresses.size and every at, entry in owner.addresses.entry_list() {
+  told = owner.addresses.entry_list().filter(entry => entry.key < owner.roster.on_board)
+  datagrams.size == told.size and every at, entry in told {
     datagrams[at].to == entry.value
       and owner.roster.names.get(entry.key) is some(name)
       and datagrams[at].text.starts_with("verdict {name} ")
@@ -207,7 +208,8 @@ fn Owner.receive(edit self, sender: Address, message: Message) -> List<Datagram>
     result[0].text.starts_with("ok ")
   }
 
-  // Each new verdict goes to every controller once, as it was recorded. Nothing else is sent.
+  // Each new verdict goes once to every controller that isn't retired, as it was recorded. Nothing
+  // else is sent.
   claim if @arbiter.board.history.get((old @arbiter.board.history).size) is some(cycle) {
     tells_everyone(self, result[1..], cycle)
   } else {
@@ -227,7 +229,9 @@ fn Owner.receive(edit self, sender: Address, message: Message) -> List<Datagram>
 }
 
 fn Owner.announcements(self, cycle: Cycle) -> List<Datagram> {
-  @addresses.map((source, to) => Datagram { to, text: replies.verdict(@roster, source, cycle) })
+  @addresses.entry_list()
+    .filter(entry => @roster.is_on_board(entry.key))
+    .map(entry => Datagram { to: entry.value, text: replies.verdict(@roster, entry.key, cycle) })
 }
 
 fn Owner.log(self, cycle: Cycle) {

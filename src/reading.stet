@@ -1,15 +1,18 @@
 // Reads a run's records for a roster, which may not be the one that they were saved with.
 import ./board { Cycle, Source, Verdict }
-import ./roster { Roster }
+import ./roster { Roster, max_retired }
 import ./saved { Damaged, Fact, Record, Run }
 
 pub type Reader {
+  // Each controller that's left out joins this as retired, since only the last records can say
+  // whether it may be.
   roster: Roster,
-  // the priority list of the records that are being read, and where each of those is in the roster
-  pub readonly names: List<Text> = [],
+  left_out: Set<Text> = Set(),
+  // the roster of the records that are being read, and where each of its names is in the new one
+  pub readonly saved_roster: Record? = none,
+  names: List<Text> = [],
   places: List<Source?> = [],
   pub readonly run: Run = Run {},
-  left_out: Set<Text> = Set(),
 }
   // A source's new place has the name that it was saved under.
   claim @places.size == @names.size and every at, name in @names {
@@ -20,12 +23,16 @@ pub type Reader {
     }
   }
 
-// The controllers that have had a message accepted, but aren't in the roster.
-pub data LeftOut { names: List<Text> }
+// Why the run can't go on without the controllers that the priority list leaves out.
+pub type LeftOut = not_retired(List<Text>) | too_many_retired(Size)
 
 pub LeftOut is Shown {
   fn text(self) -> LogLine {
-    "--priority has to name each controller that this run has heard from, but lacks {@names.join(",")}"
+    match self {
+      :not_retired(names) => "--priority has to name each controller that this run has heard from and hasn't retired, but lacks {names.join(",")}"
+      :too_many_retired(count) =>
+        "--retire would leave {count} controllers retired, and only {max_retired} can be"
+    }
   }
 }
 
@@ -34,29 +41,59 @@ pub fn Reader.new(roster: Roster) -> Reader { Reader { roster } }
 pub fn Reader.read(edit self, take record: Record) fails Damaged {
   claim never panics
 
-  match take record {
-    :priority(names) => {
-      @places = names.map(name => @roster.find(name))
-      @names = names
+  match record {
+    :priority(names) => @change_names(names, retired: [])
+    :roster(priority, retired) => @change_names(priority, retired)
+    :facts(facts) => {
+      for fact in facts { @add(fact) }
+      return
     }
-    :facts(facts) => for fact in facts { @add(fact) }
   }
+
+  @saved_roster = record
+}
+
+fn Reader.change_names(edit self, priority: [Text], retired: [Text]) {
+  @names = priority + retired
+  @places = find_each(@roster, @names)
+
+  // This is why a controller that has been brought back isn't pending.
+  for name in retired {
+    if @roster.find(name) is some(source) { @run.pending.swap_remove(source) }
+  }
+}
+
+fn find_each(roster: Roster, names: [Text]) -> List<Source?> {
+  names.map(name => roster.find(name))
 }
 
 fn Reader.add(edit self, fact: Fact) fails Damaged {
   if fact is :controller(source, _)
       and @names.get(source) is some(name)
-      and not @roster.names.has(name) {
+      and @places[source] is none {
     @left_out.add(name)
+    if @roster.add_retired(name) is not none { @places = find_each(@roster, @names) }
   }
 
   // After that the run is refused, and only the other names that are left out still matter.
-  if @left_out.is_empty() { @run.add(renumber(fact, @places)) }
+  if @left_out.size <= max_retired { @run.add(renumber(fact, @places)) }
 }
 
-pub fn Reader.finish(take self) -> Run fails LeftOut {
-  if not @left_out.is_empty() { fail LeftOut { names: @left_out.keys() } }
-  take @run
+fn Reader.was_retired(self, name: Text) -> Bool {
+  @saved_roster is some(:roster(_, retired)) and retired.has(name)
+}
+
+// Returns the run, and a roster in which each controller that was left out is retired. Those that
+// weren't already have to be in `retiring`.
+pub fn Reader.finish(take self, retiring: Set<Text>) -> (Roster, Run) fails LeftOut {
+  missing = @left_out.keys().filter(name => not retiring.has(name) and not @was_retired(name))
+  if not missing.is_empty() { fail :not_retired(missing) }
+  if @left_out.size > max_retired { fail :too_many_retired(@left_out.size) }
+
+  Reader { roster, run: so_far, .. } = take self
+  var run = so_far
+  run.pending.retain(source => roster.is_on_board(source))
+  (roster, run)
 }
 
 spec fn moves(places: [Source?], was: Source, now: Source) -> Bool {

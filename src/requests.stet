@@ -55,6 +55,9 @@ pub fn parse_message(roster: Roster, datagram: [u8]) -> Message fails ParseError
   // A message is never taken for another controller's, or given another number or meaning.
   claim if succeeds { spells(datagram.word_list(), roster, result) }
 
+  // A retired controller's never gets to the owner.
+  claim if succeeds { result.source < roster.on_board }
+
   // Only a foreign datagram goes unanswered, so the first word alone decides that.
   claim (fails :foreign) == not begins_message(datagram)
   claim never panics
@@ -73,6 +76,7 @@ pub fn parse_message(roster: Roster, datagram: [u8]) -> Message fails ParseError
   if words.size != (if event is :notice(_) { 4 } else { 3 }) { fail :malformed }
   sequence = words[2].to_u64() else fail :malformed
   source = parse_source(roster, words[1])
+  if not roster.is_on_board(source) { fail :unknown_controller }
   Message { source, sequence, event }
 }
 

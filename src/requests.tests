@@ -43,3 +43,11 @@ test "a filter that's mistyped or repeated isn't skipped" {
   expect query("history {filters}") fails :malformed
   expect query("status {filters}") fails :malformed
 }
+
+test "a retired controller is unknown as a sender, but the history can be searched for it" {
+  var roster = Roster.parse("power,lid")
+  radio = roster.add_retired("radio")
+  text = each("pending radio 1", "clear radio 1", "suspending radio 1 1")
+  expect parse_message(roster, text) fails :unknown_controller
+  expect parse_query(roster, "history source=radio") == :history(Search { source: radio })
+}

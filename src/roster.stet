@@ -1,10 +1,13 @@
-// The controllers that the operator configured, in order of priority.
+// The controllers that the operator configured, in order of priority, and those that are retired.
 import ./board { Source }
 
 const max_controllers = 128
+pub const max_retired = 128
 const max_name_size = 32
 
-pub type Roster { pub readonly names: List<Text> } where names.size <= max_controllers
+// The retired controllers come after those on the board. They're here since the history names them.
+pub type Roster { pub readonly names: List<Text>, pub readonly on_board: Size }
+  where on_board <= max_controllers, on_board <= names.size <= on_board + max_retired
   // A name in a verdict stands for one controller.
   claim every at, name in @names { name != "unknown" and not @names[..at].has(name) }
 
@@ -33,6 +36,7 @@ pub fn Roster.parse(list: Str) -> Roster fails RosterError {
   // The priorities are the operator's, in the order given.
   claim if succeeds {
     result.names.size == list.parts(',').size
+      and result.on_board == result.names.size
       and every at, name in list.parts(',') { result.names[at].bytes == name }
   }
 
@@ -45,8 +49,28 @@ pub fn Roster.parse(list: Str) -> Roster fails RosterError {
     names.push(name)
   }
 
-  Roster { names }
+  Roster { names, on_board: names.size }
 }
+
+// Returns the controller's source, or none if there's no room for it, or it can't have that name.
+pub fn Roster.add_retired(edit self, name: Str) -> Source? {
+  claim @on_board == old @on_board
+  claim if result is some(source) {
+    source == (old @names).size and @names == old @names + [name]
+  } else {
+    @names == old @names
+  }
+
+  if @retired().size == max_retired or not is_name(name) or @names.has(name) { return none }
+  @names.push(name)
+  Source(@names.size - 1)
+}
+
+pub fn Roster.is_on_board(self, source: Source) -> Bool { source < @on_board }
+
+pub fn Roster.priority(self) -> [Text] { @names[..@on_board] }
+
+pub fn Roster.retired(self) -> [Text] { @names[@on_board..] }
 
 pub fn Roster.find(self, name: Str) -> Source? {
   claim (result is not none) == @names.has(name)

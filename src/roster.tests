@@ -15,3 +15,15 @@ test "a roster has up to 128 names of up to 32 bytes" {
   expect Roster.parse(names.join(",")) fails :too_many
   expect Roster.parse("a".repeat(33)) fails :bad_name(_)
 }
+
+test "up to 128 retired controllers follow those on the board" {
+  names = List.filled_by(257, i => "c{i}")
+  var roster = Roster.parse(names[..128].join(","))
+  expect roster.add_retired(each("c0", "unknown", "")) is none
+  for at in 128..256 { expect roster.add_retired(names[at]) == Source(at) }
+
+  expect roster.add_retired(names[256]) is none
+  expect roster.priority() == names[..128] and roster.retired() == names[128..256]
+  expect roster.is_on_board(127) and not roster.is_on_board(128)
+  expect roster.find("c255") == 255
+}

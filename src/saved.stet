@@ -8,6 +8,7 @@ import addr
 import bytes { Bytes }
 import ./arbiter { Sequence }
 import ./board { Board, Cycle, Event, Phase, Source }
+import ./roster { Roster }
 
 // What's known of a controller from its last accepted message.
 pub data Controller { last: Sequence, address: addr.Endpoint }
@@ -18,10 +19,20 @@ pub type Fact =
   | cycle(Cycle)
   | position(Phase, pending: List<Source>)
 
-// A record is kept whole or not at all. Sources are places in the latest `priority` before them.
-pub type Record = priority(List<Text>) | facts(List<Fact>)
+// A record is kept whole or not at all. Sources are places in the latest `priority` or `roster`
+// before them. In a `roster` the retired follow the priority list, and aren't pending from then on.
+pub type Record =
+  | priority(List<Text>)
+  | facts(List<Fact>)
+  | roster(priority: List<Text>, retired: List<Text>)
 
 pub Record is Bytes { is_saved = true }
+
+// A run in which nobody has been retired stays readable by a build that has no `roster` record.
+pub fn roster_record(roster: Roster) -> Record {
+  if roster.retired().is_empty() { return :priority(roster.names) }
+  :roster(copy roster.priority(), copy roster.retired())
+}
 
 // What was read isn't anything that the server could have saved.
 pub data Damaged {}
