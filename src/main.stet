@@ -21,7 +21,10 @@ data Options is cli.Cli {
   port: net.Port,        // where controllers send their datagrams
   query_port: net.Port,  // where engineers send their queries
   data: cli.File?,       // a folder that keeps the run, so that a restart carries on
-} where port != query_port, "--port and --query-port have to differ"
+  retire: Text?,         // controllers to take out of that run, as in radio,keypad
+}
+  where port != query_port, "--port and --query-port have to differ",
+    retire is none or data is not none, "--retire needs --data"
 
 // The exit code is 2 for a bad option, and 1 for any other failure.
 pub fn main() -> u8 { run(min_log_growth: 4 << 20) }
@@ -29,7 +32,7 @@ pub fn main() -> u8 { run(min_log_growth: 4 << 20) }
 // Tests pass less, to have the log compacted often.
 pub fn run(min_log_growth: Int) -> u8 {
   options = cli.read<Options>("wake-arbiter") catch e { return cli.report(e) }
-  roster = Roster.parse(options.priority) catch e {
+  (roster, retiring) = parse_names(options) catch e {
     return cli.report(cli.invalid("wake-arbiter", "{e}"))
   }
 
@@ -39,13 +42,19 @@ pub fn run(min_log_growth: Int) -> u8 {
   controllers = net.listen_udp(host, options.port)
   engineers = net.listen_udp(host, options.query_port)
   {
-    var (owner, kept) = begin_run(options.data, roster, min_log_growth)
+    var (owner, kept) = begin_run(options.data, roster, retiring, min_log_growth)
     serve(edit owner, edit kept, controllers, engineers)
   } catch e {
     return io.report(if e is LeftOut(_) { 2 } else { 1 }, "wake-arbiter: {e}")
   }
 
   0
+}
+
+fn parse_names(options: Options) -> (Roster, Set<Text>) {
+  roster = Roster.parse(options.priority)
+  list = options.retire else return (roster, Set())
+  (roster, roster.parse_retiring(list))
 }
 
 // Returns once it's told to stop.
@@ -60,8 +69,13 @@ fn serve(edit owner: Owner, edit kept: Journal?, controllers: net.Socket, engine
   )
 }
 
-fn begin_run(data: cli.File?, roster: Roster, min_log_growth: Int) -> (Owner, Journal?) {
+fn begin_run(
+  data: cli.File?,
+  roster: Roster,
+  retiring: Set<Text>,
+  min_log_growth: Int,
+) -> (Owner, Journal?) {
   folder = data else return (Owner.new(roster), none)
-  (kept, with_retired, so_far) = journal.open(folder.path(), roster, Set(), min_log_growth)
+  (kept, with_retired, so_far) = journal.open(folder.path(), roster, retiring, min_log_growth)
   (Owner.restore(with_retired, so_far), kept)
 }

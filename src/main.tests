@@ -489,10 +489,11 @@ test "a bad option stops the server from starting, and says why" {
     ("--priority lid,unknown --port 8090 --query-port 8091", "can't be a controller's name"),
     ("--priority lid --port 8090 --query-port 8090", "have to differ"),
     ("--port 8090 --query-port 8091", "--priority"),
+    ("--priority power,lid,keypad,timer --retire radio --port 8090 --query-port 8091", "--data"),
   )
   scenarios.run(main, autostart: false, () => {
     result = run_command(options)
-    expect result.exit_code == 2 and result.stderr.contains(reason)
+    expect result.exit_code == 2 and result.stdout == "" and result.stderr.contains(reason)
   })
 }
 

@@ -1,5 +1,6 @@
 // These tests stop the real main and start it again, on a simulated disk.
 import io
+import shlex
 import tasks
 import time
 import server/scenarios {
@@ -13,8 +14,18 @@ with scenarios
 
 const five_controllers = "power,lid,keypad,radio,timer"
 
-fn options(priority: Str) -> List<Text> {
-  ["--priority", priority, "--port", "8090", "--query-port", "8091", "--data", "runs/soak"]
+fn options(priority: Str, retire: Str? = none) -> List<Text> {
+  usual: List<Text> = [
+    "--priority",
+    priority,
+    "--port",
+    "8090",
+    "--query-port",
+    "8091",
+    "--data",
+    "runs/soak",
+  ]
+  if retire is some(names) { usual + ["--retire", names] } else { usual }
 }
 
 // If main fails, the process logs that and exits with 1. A closure's failure would end the test.
@@ -34,13 +45,16 @@ fn with_data(min_log_growth: Int = 1 << 20, scenario: fn()) {
 
 type Stop = kill | power_loss | sigterm
 
-fn restart(stop: Stop) {
+fn halt(stop: Stop) {
   match stop {
     :kill => kill()
     :power_loss => power_loss()
     :sigterm => send_sigterm()
   }
+}
 
+fn restart(stop: Stop) {
+  halt(stop)
   start([])
 }
 
@@ -181,9 +195,9 @@ test "a new order applies to what's pending, and leaves decided cycles as they w
 }
 
 // Returns what a start printed on standard error, once it has been refused with that code.
-fn refusal(priority: Str, exit_code: Int) -> Text {
+fn refusal(priority: Str, retire: Str? = none, exit_code: Int) -> Text {
   before = files()
-  result = run_command(options(priority).join(" "))
+  result = run_command(shlex.join(options(priority, retire)))
   expect result.exit_code == exit_code and result.stdout == ""
   expect files() == before
   result.stderr
@@ -403,5 +417,84 @@ test "whatever controllers and engineers are told at the same time outlasts a po
       expect again
         == if status.contains(name) { "ignored {name} 1 last=1\n" } else { "ok {name} 1\n" }
     }
+  })
+}
+
+const without_radio = "power,lid,keypad,timer"
+
+test "a retired controller's latch doesn't wake the board, and it's sent no verdict" {
+  with_data(min_log_growth: each(1, 1 << 20), () => {
+    accept("power", "suspending power 1 1")
+    accept("power", "suspended power 2 1")
+    accept("radio", "pending radio 1")
+    accept("timer", "pending timer 1")
+    start(options(without_radio, retire: "radio"))
+    expect ask("status") == ["cycle=1 phase=asleep pending=timer"]
+    expect send("power", "resumed power 3 1") == "ok power 3 cycle=1 wake=timer\n"
+    for name in ["power", "timer"] {
+      expect receive(name) == "verdict {name} cycle=1 wake=timer\n"
+    }
+
+    expect receive("radio") == ""
+    expect ask("history") == ["cycle=1 wake=timer sources=timer", "end"]
+  })
+}
+
+test "a retired controller can't abort an entry, which goes on" {
+  with_data(() => {
+    accept("radio", "clear radio 1")
+    accept("power", "suspending power 1 1")
+    start(options(without_radio, retire: "radio"))
+    expect send("radio", "pending radio 2") == "error unknown-controller\n"
+    expect ask("status") == ["cycle=1 phase=entering pending="]
+    expect send("power", "suspended power 2 1") == "ok power 2\n"
+    expect send("power", "resumed power 3 1") == "ok power 3 cycle=1 wake=unknown\n"
+  })
+}
+
+test "the run remembers who's retired, until the priority list brings it back" {
+  stop = each(Stop.all)
+  with_data(() => {
+    accept("radio", "pending radio 1")
+    accept("lid", "pending lid 1")
+    start(options(without_radio, retire: "radio"))
+    halt(stop)
+    for retire in [none, some("radio,usb")] {
+      start(options(without_radio, retire))
+      expect ask("status") == ["cycle=1 phase=awake pending=lid"]
+    }
+
+    expect ask("history source=usb") == ["error unknown-controller"]
+    start(options("radio,power,lid,keypad,timer"))
+    expect ask("status") == ["cycle=1 phase=awake pending=lid"]
+    expect send("radio", "pending radio 1") == "ignored radio 1 last=1\n"
+    expect send("radio", "pending radio 2") == "ok radio 2\n"
+    expect ask("status") == ["cycle=1 phase=awake pending=radio,lid"]
+    halt(stop)
+    expect refusal(without_radio, exit_code: 2).contains("radio")
+  })
+}
+
+test "a start that leaves out another controller retires nobody" {
+  with_data(() => {
+    accept("radio", "pending radio 1")
+    accept("keypad", "pending keypad 1")
+    send_sigterm()
+    expect refusal("power,lid,timer", retire: "radio", exit_code: 2).ends_with(" keypad\n")
+    start(options(five_controllers))
+    expect ask("status") == ["cycle=1 phase=awake pending=keypad,radio"]
+  })
+}
+
+test "a bad --retire stops the server from starting, and says why" {
+  (priority, retire, reason) = each(
+    (five_controllers, "radio", "both"),
+    (without_radio, "radio,radio", "twice"),
+    (without_radio, "unknown", "can't be a controller's name"),
+    (without_radio, "radio,", "can't be a controller's name"),
+    (without_radio, "", "no controller"),
+  )
+  scenarios.run(main.main, autostart: false, () => {
+    expect refusal(priority, retire, exit_code: 2).contains(reason)
   })
 }

@@ -24,6 +24,19 @@ pub RosterError is Shown {
   }
 }
 
+pub type RetireError = nobody | not_a_name(Text) | named_twice(Text) | in_priority(Text)
+
+pub RetireError is Shown {
+  fn text(self) -> LogLine {
+    match self {
+      :nobody => "--retire names no controller"
+      :not_a_name(name) => "--retire has {name}, which can't be a controller's name"
+      :named_twice(name) => "--retire names {name} twice"
+      :in_priority(name) => "{name} can't be in both --priority and --retire"
+    }
+  }
+}
+
 // A controller called "unknown" would make a verdict ambiguous.
 fn is_name(name: Str) -> Bool {
   1 <= name.size <= max_name_size
@@ -50,6 +63,20 @@ pub fn Roster.parse(list: Str) -> Roster fails RosterError {
   }
 
   Roster { names, on_board: names.size }
+}
+
+// Reads the list of controllers to retire. It can be any length, since names that the run has never
+// heard from have no effect.
+pub fn Roster.parse_retiring(self, list: Str) -> Set<Text> fails RetireError {
+  if list.is_empty() { fail :nobody }
+  var names = Set<Text>()
+  for name in list.split(',') {
+    if not is_name(name) { fail :not_a_name(name) }
+    if @priority().has(name) { fail :in_priority(name) }
+    if not names.add(name) { fail :named_twice(name) }
+  }
+
+  names
 }
 
 // Returns the controller's source, or none if there's no room for it, or it can't have that name.

@@ -27,3 +27,8 @@ test "up to 128 retired controllers follow those on the board" {
   expect roster.is_on_board(127) and not roster.is_on_board(128)
   expect roster.find("c255") == 255
 }
+
+test "a list to retire may have more names than can be retired" {
+  names = List.filled_by(300, i => "c{i}")
+  expect Roster.parse("lid").parse_retiring(names.join(",")) == Set.of(names)
+}
