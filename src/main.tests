@@ -346,6 +346,8 @@ fn Protocol.newest_page(self) -> List<Text> {
 
 // Returns each datagram that the message brings, after its address.
 fn Protocol.receive(edit self, sender: Str, message: Message) -> List<(Text, Text)> {
+  if @rules.retired[message.source] { return [(sender, "error unknown-controller\n")] }
+
   subject = "{controllers[message.source]} {message.sequence}"
   last = @rules.last[message.source]
   next = @rules.history.size + 1
@@ -366,7 +368,9 @@ fn Protocol.receive(edit self, sender: Str, message: Message) -> List<(Text, Tex
   var sent: List<(Text, Text)> = [(sender, "ok {subject}{repeated}\n")]
   (verdict, _) = @rules.history.get(next - 1) else return sent
   for at, name in controllers {
-    sent.push((@addresses[at], "verdict {name} {@verdict(next)}\n"))
+    if not @rules.retired[at] {
+      sent.push((@addresses[at], "verdict {name} {@verdict(next)}\n"))
+    }
   }
 
   match verdict {
@@ -433,11 +437,13 @@ const orderings: [[Source; 3]; 6] = [
   [2, 1, 0],
 ]
 
-test "a run agrees with the model through restarts and changes of priority" (restarts: Restarts) {
+const run_options: List<Text> = ["--port", "8090", "--query-port", "8091", "--data", "data"]
+
+// Runs the scenario once the server has a new folder, and has heard from each controller.
+fn with_kept_run(scenario: fn(edit Protocol)) {
   min_log_growth = each(1, 1 << 20)
-  options: List<Text> = ["--port", "8090", "--query-port", "8091", "--data", "data", "--priority"]
   scenarios.run(() => run(min_log_growth), autostart: false, () => {
-    start(options + [controllers.join(",")])
+    start(run_options + ["--priority", controllers.join(",")])
     for name in controllers {
       udp_connect_to(name, 8090)
       accept(name, "clear {name} 10")
@@ -446,17 +452,57 @@ test "a run agrees with the model through restarts and changes of priority" (res
     udp_connect_to("engineer", 8091)
     since = checkpoint()
     var protocol = Protocol {}
+    scenario(edit protocol)
+    expect since.log_lines() == protocol.log
+  })
+}
+
+fn Protocol.restart(self, loses_power: Bool, retiring: [Source] = []) {
+  history = send("engineer", "history")
+  if loses_power { power_loss() }
+  on_board = @rules.priority.filter(source => not @rules.retired[source])
+  var options = run_options + ["--priority", names(on_board)]
+  if not retiring.is_empty() { options += ["--retire", names(retiring)] }
+  start(options)
+  expect send("engineer", "history") == history
+  expect ask("status") == [@status()]
+}
+
+test "a run agrees with the model through restarts and changes of priority" (restarts: Restarts) {
+  with_kept_run(protocol => {
     for (loses_power, ordering, moves) in restarts {
-      history = send("engineer", "history")
-      if loses_power { power_loss() }
       protocol.rules.priority = orderings[ordering]
-      start(options + [names(protocol.rules.priority)])
-      expect send("engineer", "history") == history
-      expect ask("status") == [protocol.status()]
+      protocol.restart(loses_power)
       protocol.compare(moves)
     }
+  })
+}
 
-    expect since.log_lines() == protocol.log
+// The board has the first few controllers of an ordering, and the others are unplugged.
+data Refit {
+  loses_power: Bool,
+  ordering: Ordering,
+  last_on_board: Controller,
+  repeats_option: Bool,
+  moves: [(Controller, Move); 6],
+}
+
+type Refits = List<Refit> where it.size <= 6
+
+test "a run agrees with the model as controllers are retired and brought back" (refits: Refits) {
+  with_kept_run(protocol => {
+    for refit in refits {
+      order = orderings[refit.ordering]
+      unplugged = order[refit.last_on_board + 1..]
+      retiring =
+        unplugged.filter(source => refit.repeats_option or not protocol.rules.retired[source])
+      protocol.rules.priority = order
+      protocol.rules.retired = [false; 3]
+      for source in unplugged { protocol.rules.retire(source) }
+
+      protocol.restart(refit.loses_power, retiring)
+      protocol.compare(refit.moves)
+    }
   })
 }
 

@@ -11,7 +11,8 @@ pub data Move { source: Controller, sequence_offset: Offset, action: Action }
 
 // The rules, from the words of SPEC.md and README.md. It counts steps instead of keeping a phase.
 pub data Model {
-  priority: [Source; 3] = [0, 1, 2],  // a restart may change this, and nothing else
+  priority: [Source; 3] = [0, 1, 2],  // a restart may change this, and who's retired
+  retired: [Bool; 3] = [false; 3],
   last: [Sequence; 3] = [10; 3],
   steps_taken: Size = 0,  // three for each cycle
   pending: [Bool; 3] = [false; 3],
@@ -22,8 +23,14 @@ pub fn Model.cycle(self) -> Int { @steps_taken / 3 + 1 }
 
 pub fn Model.is_aborted(self) -> Bool { @history.size == @cycle() }
 
+pub fn Model.retire(edit self, source: Source) {
+  @retired[source] = true
+  @pending[source] = false
+}
+
 // Returns false if the message doesn't count.
 pub fn Model.receive(edit self, message: Message) -> Bool {
+  if @retired[message.source] { return false }
   if message.sequence <= @last[message.source] { return false }
   match message.event {
     :latched => @latch(message.source)

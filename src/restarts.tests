@@ -498,3 +498,78 @@ test "a bad --retire stops the server from starting, and says why" {
     expect refusal(priority, retire, exit_code: 2).contains(reason)
   })
 }
+
+test "an abort stands when its source is retired, and the history can still be searched for it" {
+  with_data(min_log_growth: each(1, 1 << 20), () => {
+    accept("radio", "suspending radio 1 1")
+    accept("radio", "pending radio 2")
+    expect receive("radio") == "verdict radio cycle=1 abort=radio\n"
+    start(options(without_radio, retire: "radio"))
+    expect ask("status") == ["cycle=1 phase=aborting pending="]
+    for sequence in 1..=20 { accept("lid", "pending lid {sequence}") }
+
+    expect send("power", "cancelled power 1 1") == "ok power 1 cycle=1 abort=radio\n"
+    start(options(without_radio))
+    expect ask("history source=radio") == ["cycle=1 abort=radio sources=radio,lid", "end"]
+  })
+}
+
+// Either the radio is retired and the lid is back, or neither has happened. Returns which.
+fn has_swapped() -> Bool {
+  result = run_command(shlex.join(options("power")))
+  expect result.exit_code == 2
+  expect result.stderr.ends_with(" lacks lid\n") or result.stderr.ends_with(" lacks radio\n")
+  result.stderr.ends_with(" lid\n")
+}
+
+fn retire_lid() {
+  for name in ["radio", "lid", "power"] { accept(name, "pending {name} 1") }
+
+  start(options("power,radio", retire: "lid"))
+  kill()
+}
+
+test "a start that the disk fails at any sync retires nobody and brings nobody back" {
+  with_data(() => {
+    retire_lid()
+    for syncs in 0..20 {
+      set_disk_fault(:error_after(syncs), optional: true)
+      attempt = scenarios.start_command(shlex.join(options("power,lid", retire: "radio")))
+      exit_code = attempt.wait_for_exit(1s)
+      set_disk_fault(:ok)
+      if exit_code is none {
+        expect syncs > 0 and attempt.stdout() == "ready\n"
+        power_loss()
+        expect has_swapped()
+        return
+      }
+
+      expect exit_code == 1 and attempt.stdout() == ""
+      expect not has_swapped()
+    }
+
+    panic("no start was ready")
+  })
+}
+
+test "whatever fails, a start retires and brings back all or nothing, and all once it's ready" {
+  waits_until_ready = each(false, true)
+  with_data(() => {
+    retire_lid()
+    since = checkpoint()
+
+    // This returns once the ports are open, which is before the folder has been read.
+    simulate(() => start(options("power,lid", retire: "radio")))
+    if waits_until_ready {
+      scenarios.wait_for(1m, () => since.output().contains("ready"))
+    }
+
+    power_loss()
+    swapped = has_swapped()
+    if since.output().contains("ready") { expect swapped }
+
+    start(options(five_controllers))
+    expect ask("status")
+      == ["cycle=1 phase=awake pending={if swapped { "power" } else { "power,radio" }}"]
+  })
+}
