@@ -3,7 +3,7 @@ must not panic
 
 import ./board { Cycle, CycleNumber, Source, Verdict }
 
-// A page fits in one datagram even if each of its cycles lists the largest roster.
+// A page fits in one datagram even if each of its cycles lists the longest priority list.
 const page_size = 10
 
 // Reports wait while the owner searches, so a page may end early in a long history.

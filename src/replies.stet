@@ -5,6 +5,9 @@ import ./history { Page }
 import ./requests { ParseError }
 import ./roster { Roster }
 
+// the most that UDP can carry, less room for a page's last line
+const max_cycle_lines_size = 65_507 - "more before=9223372036854775807\n".size
+
 table phase_name(phase: Phase) -> Str {
   :awake       => "awake"
   :entering(_) => "entering"
@@ -86,11 +89,18 @@ pub fn status(roster: Roster, board: Board) -> Text {
   "{position_fields(board)} pending={names(roster, board.pending.keys().sorted())}\n"
 }
 
+// An abort that lasts through a restart can have the sources of two rosters. Ten of those may not
+// fit in a datagram, so the page then ends early.
 pub fn history_page(roster: Roster, page: Page) -> Text {
   var text = ""
   for cycle in page.cycles {
-    text.add("{verdict_fields(roster, cycle)} sources={names(roster, cycle.sources)}")
-    text.add(" began={cycle.began} ended={cycle.ended}\n")
+    var line = "{verdict_fields(roster, cycle)} sources={names(roster, cycle.sources)}"
+    line.add(" began={cycle.began} ended={cycle.ended}\n")
+    if text.size + line.size > max_cycle_lines_size {
+      return text + "more before={cycle.number + 1}\n"
+    }
+
+    text.add(line)
   }
 
   text + if page.more_before is some(number) { "more before={number}\n" } else { "end\n" }

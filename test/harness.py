@@ -11,16 +11,17 @@ QUERY_PORT = PORT + 1
 sequence = itertools.count(1)
 
 
-def command(names, data=None):
+def command(names, data=None, retire=()):
     ports = ["--port", str(PORT), "--query-port", str(QUERY_PORT)]
     folder = ["--data", data] if data else []
-    return [os.environ["PROGRAM"], "--priority", ",".join(names), *ports, *folder]
+    retiring = ["--retire", ",".join(retire)] if retire else []
+    return [os.environ["PROGRAM"], "--priority", ",".join(names), *ports, *folder, *retiring]
 
 
 @contextlib.contextmanager
-def server(names, log=None, data=None, **env):
+def server(names, log=None, data=None, retire=(), **env):
     process = subprocess.Popen(
-        command(names, data), stdout=subprocess.PIPE, stderr=log, env={**os.environ, **env}
+        command(names, data, retire), stdout=subprocess.PIPE, stderr=log, env={**os.environ, **env}
     )
     try:
         assert process.stdout.readline() == b"ready\n"

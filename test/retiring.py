@@ -1,0 +1,55 @@
+#!/usr/bin/env python3
+"""Runs the built server with 128 controllers on the board and 128 retired, all with long names."""
+import subprocess
+
+from harness import PORT, QUERY_PORT, accept, ask, command, connect, quick_folder, receive, report, server
+
+NAMES = [f"{place:032}" for place in range(256)]
+FIRST, SECOND = NAMES[:128], NAMES[128:]
+
+
+def swaps_during_aborts(folder):
+    """Each abort lasts through a swap of the whole board, so it has 256 sources."""
+    clients, engineer = {name: connect(PORT) for name in NAMES}, connect(QUERY_PORT)
+    for cycle in range(1, 11):
+        with server(FIRST, subprocess.DEVNULL, folder, retire=SECOND):
+            for name in FIRST:
+                accept(clients[name], "clear", name)
+            accept(clients[FIRST[0]], "suspending", FIRST[0], cycle)
+            accept(clients[FIRST[0]], "pending", FIRST[0])
+            for name in FIRST:
+                assert receive(clients[name]) == f"verdict {name} cycle={cycle} abort={FIRST[0]}\n"
+            for name in FIRST[1:]:
+                accept(clients[name], "pending", name)
+
+        # A verdict that had been sent to one of these would be received in place of its answer.
+        with server(SECOND, None, folder, retire=FIRST):
+            for name in SECOND:
+                accept(clients[name], "pending", name)
+
+    with server(SECOND, None, folder):
+        assert report(clients[FIRST[-1]], "pending", FIRST[-1]) == "error unknown-controller\n"
+        *newer, more = ask(engineer, f"history source={FIRST[-1]}").splitlines()
+        assert more == "more before=4"
+        *older, end = ask(engineer, "history before=4").splitlines()
+        assert end == "end"
+        assert [line.split()[:3] for line in newer + older] == [
+            [f"cycle={cycle}", f"abort={FIRST[0]}", "sources=" + ",".join(NAMES)]
+            for cycle in range(10, 0, -1)
+        ]
+
+
+def one_too_many(folder):
+    refused = subprocess.run(command(SECOND[1:], folder, SECOND[:1]), capture_output=True, timeout=10)
+    assert (refused.returncode, refused.stdout) == (2, b"") and b"129" in refused.stderr, refused
+
+    # Bringing one back makes room, and names that were never heard from take none.
+    strangers = [f"stranger{number}" for number in range(5000)]
+    with server(SECOND[1:] + FIRST[:1], None, folder, retire=SECOND[:1] + strangers):
+        accept(connect(PORT), "clear", FIRST[0])
+        assert report(connect(PORT), "clear", SECOND[0]) == "error unknown-controller\n"
+
+
+with quick_folder() as folder:
+    swaps_during_aborts(folder)
+    one_too_many(folder)
