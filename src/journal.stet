@@ -28,6 +28,11 @@ pub fn open(
   retiring: Set<Text>,
   min_growth: Int,
 ) -> (Journal, Roster, Run) {
+  claim if succeeds { result.1.priority() == priority.priority() }
+  claim if succeeds {
+    every source in result.2.pending { source < result.1.on_board }
+  }
+
   io.make_folders(folder)
   lock = io.lock("{folder}/", 0s) catch io.Error { reason: :busy, .. } {
     fail error.other("another server is using {folder}")
@@ -47,13 +52,19 @@ pub fn open(
 
   log.set_checkpoint_size(min_growth)
   var journal = Journal { log, lock, roster }
-  record = saved.roster_record(roster)
+  record = roster_record(roster)
   if saved_roster is none { journal.append(record) }
   _ = io.open_to_write("{folder}/{marker_name}")
 
   // This retires controllers and brings them back, so nothing that can fail may come after it.
   if saved_roster is some(previous) and previous != record { journal.append(record) }
   (journal, roster, run)
+}
+
+// A run in which nobody has been retired stays readable by a build that has no `roster` record.
+fn roster_record(roster: Roster) -> Record {
+  if roster.retired().is_empty() { return :priority(roster.names) }
+  :roster(copy roster.priority(), copy roster.retired())
 }
 
 // A fresh run may only begin in a folder that's empty, but for what a first start has left there.
@@ -109,7 +120,7 @@ pub fn Journal.save(edit self, facts: [Fact]) {
 // old log stays in use.
 pub fn Journal.compact_if_due(edit self, describe: fn(fn(take Fact))) {
   @log.checkpoint_if_due(put => {
-    put(bytes.encode(saved.roster_record(@roster)))
+    put(bytes.encode(roster_record(@roster)))
     describe(fact => put(bytes.encode(Record.facts([fact]))))
   })
 }

@@ -28,6 +28,9 @@ pub type Owner {
   // Only a controller that has had a message accepted has an address. A retired one keeps its own.
   claim every source: Source { @addresses.has(source) == has_heard_from(@arbiter, source) }
 
+  // A retired controller is never pending, so it can't wake the board.
+  claim every source in @arbiter.board.pending { source < @roster.on_board }
+
   // The priorities and the names never change, and the arbiter is never swapped for a fresh one.
   claim every method {
     identical(@roster, old @roster) and forgets_nothing(old @arbiter, @arbiter)
@@ -36,6 +39,8 @@ pub type Owner {
 pub fn Owner.new(roster: Roster) -> Owner { Owner { roster } }
 
 pub fn Owner.restore(roster: Roster, take run: Run) -> Owner fails Damaged {
+  proved require every source in run.pending { source < roster.on_board }
+
   // A restart isn't an event. The owner has just what was saved.
   claim if succeeds {
     identical(result.roster, roster) and saved.has_board(old run, result.arbiter.board)
@@ -143,6 +148,10 @@ spec fn has_accepted(was: Owner, now: Owner, message: Message) -> Bool {
   is_newer(was.arbiter, message) and not is_newer(now.arbiter, message)
 }
 
+spec fn mentions(cycle: Cycle, source: Source) -> Bool {
+  cycle.verdict == :wake(source) or cycle.verdict == :abort(source) or cycle.sources.has(source)
+}
+
 spec fn tells_everyone(owner: Owner, datagrams: [Datagram], cycle: Cycle) -> Bool {
   told = owner.addresses.entry_list().filter(entry => entry.key < owner.roster.on_board)
   datagrams.size == told.size and every at, entry in told {
@@ -154,6 +163,18 @@ spec fn tells_everyone(owner: Owner, datagrams: [Datagram], cycle: Cycle) -> Boo
 }
 
 fn Owner.receive(edit self, sender: Address, message: Message) -> List<Datagram> {
+  // The parser refuses a retired controller's datagrams, but proofs don't follow the mailbox.
+  require @roster.is_on_board(message.source)
+
+  // No cycle comes to blame a retired controller, or to list it as a source.
+  claim every at, cycle in @arbiter.board.history {
+    every source: Source {
+      if source >= @roster.on_board and mentions(cycle, source) {
+        (old @arbiter.board.history).get(at) is some(was) and mentions(was, source)
+      }
+    }
+  }
+
   // A stale message changes nothing, so it can't divert a controller's verdicts.
   spec is_new = is_newer(old @arbiter, message)
   claim if not is_new { identical(self, old self) }

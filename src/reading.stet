@@ -23,6 +23,9 @@ pub type Reader {
     }
   }
 
+  // Nothing that was saved changes who's on the board.
+  claim every method { @roster.priority() == (old @roster).priority() }
+
 // Why the run can't go on without the controllers that the priority list leaves out.
 pub type LeftOut = not_retired(List<Text>) | too_many_retired(Size)
 
@@ -53,7 +56,18 @@ pub fn Reader.read(edit self, take record: Record) fails Damaged {
   @saved_roster = record
 }
 
+spec fn is_named_in(names: [Text], roster: Roster, source: Source) -> Bool {
+  source < roster.names.size and names.has(roster.names[source])
+}
+
 fn Reader.change_names(edit self, priority: [Text], retired: [Text]) {
+  // Reading that controllers were retired changes nothing but that they aren't pending.
+  claim identical(@run, Run { ..old @run, pending: @run.pending })
+  claim every source: Source {
+    @run.pending.has(source)
+      == ((old @run).pending.has(source) and not is_named_in(retired, @roster, source))
+  }
+
   @names = priority + retired
   @places = find_each(@roster, @names)
 
@@ -86,6 +100,19 @@ fn Reader.was_retired(self, name: Text) -> Bool {
 // Returns the run, and a roster in which each controller that was left out is retired. Those that
 // weren't already have to be in `retiring`.
 pub fn Reader.finish(take self, retiring: Set<Text>) -> (Roster, Run) fails LeftOut {
+  claim succeeds
+    == (@left_out.size <= 128
+      and every name in @left_out { retiring.has(name) or @was_retired(name) })
+
+  // Retiring decides no cycle, and moves no address. Only the retired stop being pending.
+  claim if succeeds {
+    identical(result.0, @roster)
+      and identical(result.1, Run { ..@run, pending: result.1.pending })
+      and every source: Source {
+        result.1.pending.has(source) == (@run.pending.has(source) and source < @roster.on_board)
+      }
+  }
+
   missing = @left_out.keys().filter(name => not retiring.has(name) and not @was_retired(name))
   if not missing.is_empty() { fail :not_retired(missing) }
   if @left_out.size > max_retired { fail :too_many_retired(@left_out.size) }

@@ -37,7 +37,7 @@ test "only the latest roster says who's retired" {
 
   (roster, run) = read_all(retired, "radio,lid,timer")
   expect roster.retired().is_empty() and run.pending == Set.of([1, 2])
-  back = retired + [saved.roster_record(roster)]
+  back = retired + [:priority(roster.names)]
   expect read_all(back, "radio,lid,timer").1.pending == Set.of([1, 2])
   expect read_all(back, "lid,timer") fails :not_retired(["radio"])
 }

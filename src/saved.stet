@@ -8,7 +8,6 @@ import addr
 import bytes { Bytes }
 import ./arbiter { Sequence }
 import ./board { Board, Cycle, Event, Phase, Source }
-import ./roster { Roster }
 
 // What's known of a controller from its last accepted message.
 pub data Controller { last: Sequence, address: addr.Endpoint }
@@ -27,12 +26,6 @@ pub type Record =
   | roster(priority: List<Text>, retired: List<Text>)
 
 pub Record is Bytes { is_saved = true }
-
-// A run in which nobody has been retired stays readable by a build that has no `roster` record.
-pub fn roster_record(roster: Roster) -> Record {
-  if roster.retired().is_empty() { return :priority(roster.names) }
-  :roster(copy roster.priority(), copy roster.retired())
-}
 
 // What was read isn't anything that the server could have saved.
 pub data Damaged {}
