@@ -5,7 +5,7 @@ A UDP server that says why a simulated board woke. Controllers send it their pen
     stet build
     tmp/main --priority power,lid,keypad,radio,timer --port 7400 --query-port 7401 --data soak
 
-`--priority` lists the controllers, highest priority first, and each is one source. There can be 128, with names of up to 32 letters, digits, `-` or `_`, other than `unknown`. The server prints `ready`, logs aborts and unknown wakes to standard error, and stops on SIGTERM. It listens only on 127.0.0.1, and doesn't check who sent a datagram. `--data` is optional, and [keeps the run on disk](#keeping-the-run).
+`--priority` lists the controllers, highest priority first, and each is one source. There can be 128, with names of up to 32 letters, digits, `-` or `_`, other than `unknown`. The server prints `ready`, logs aborts and unknown wakes to standard error, and stops on SIGTERM. It listens only on 127.0.0.1, and doesn't check who sent a datagram. `--data` is optional, and [keeps the run on disk](#keeping-the-run). With it, `--retire` [takes controllers out of the run](#retiring-a-controller).
 
 To try it, in bash:
 
@@ -41,9 +41,9 @@ A source latches when its report arrives. So a report from suspend entry that's 
 | `ignored NAME SEQ last=N` | SEQ isn't newer than N, the last one that was accepted |
 | `early NAME SEQ cycle=N phase=PHASE` | The notice skips a step or a cycle, and wasn't accepted |
 | `full NAME SEQ` | The history has filled the memory, so no new cycle can begin |
-| `error malformed`, `error unknown-controller` | The datagram is wrong. One that's too long, or begins with no known word, gets no answer |
+| `error malformed`, `error unknown-controller` | The datagram is wrong, or its controller is retired. One that's too long, or begins with no known word, gets no answer |
 
-When a cycle is decided, each controller that has had a datagram accepted gets `verdict NAME cycle=N wake=SOURCE`, `… wake=unknown`, `… abort=SOURCE` or `… abort=unknown`, at the address of its latest. That's sent once, but `ok` and `ignored` also end with the verdict when they answer a notice about a decided cycle.
+When a cycle is decided, each controller that has had a datagram accepted, and isn't retired, gets `verdict NAME cycle=N wake=SOURCE`, `… wake=unknown`, `… abort=SOURCE` or `… abort=unknown`, at the address of its latest. That's sent once, but `ok` and `ignored` also end with the verdict when they answer a notice about a decided cycle.
 
 An abort is announced at the first latch. Later ones join it in the history, until the host sends `suspended`, `resumed` or `cancelled` for that cycle, or `suspending` for the next.
 
@@ -66,7 +66,7 @@ With `--data DIR`, each accepted message is synced to disk before it's answered,
 
 **To begin a fresh run,** name a folder that's missing or empty. To reuse the name, stop the server and move or remove the whole folder. The host then counts from cycle 1.
 
-**`--priority` may change** between starts. Names may be added or reordered, and the new order applies to `status` and every later resume. Decided cycles read as before. A name may be left out only if it has never had a datagram accepted in this run. Otherwise the server names it and exits with 2.
+**`--priority` may change** between starts. Names may be added or reordered, and the new order applies to `status` and every later resume. Decided cycles read as before. A name may be left out only if it has never had a datagram accepted in this run, or if it's retired. Otherwise the server names it and exits with 2.
 
 **A cycle takes about 65 bytes of disk,** and one more for each source, so 300,000 take about 20 MB, and are ready in under a second. Recent messages take more until they're compacted, so the folder can reach twice that size, or 4 MB more if that's larger. A compaction and a start each make a copy, so allow 300 bytes a cycle, four more for each source, and 10 MB. Answers wait during a compaction, for about 0.1 s at 300,000 cycles.
 
@@ -78,13 +78,30 @@ With `--data DIR`, each accepted message is synced to disk before it's answered,
 
 A start that's refused doesn't print `ready`, and leaves the run as it was.
 
+## Retiring a controller
+To go on with a run after unplugging a part, stop the server, and move the part's name from `--priority` to `--retire`, which takes a list such as `radio,keypad`:
+
+    tmp/main --priority power,lid,keypad,timer --retire radio --port 7400 --query-port 7401 --data soak
+
+Its source stops being pending, its datagrams get `error unknown-controller`, and it's sent no verdicts. A cycle that's under way goes on. The history stays as it was, and `history source=radio` still finds the radio's cycles. Once `ready` is printed, the run remembers who's retired, so later starts needn't repeat the option, but may. A name that the run has never heard from has no effect.
+
+**To bring it back,** name it in `--priority` again, and not in `--retire`:
+
+    tmp/main --priority power,lid,keypad,radio,timer --port 7400 --query-port 7401 --data soak
+
+Its source isn't pending. It has the sequence number and address that it had before, so if it counts from the start again, it gets back in step like any controller that restarts alone. Leaving it out after that needs `--retire` again.
+
+**The server says why and exits with 2** if `--retire` comes without `--data`, is empty, repeats a name, has one that no controller could have, or shares one with `--priority`. So does a start that would leave more than 128 controllers retired. A start that's refused retires nobody and brings nobody back. The one exception is a disk that fails to save the change and then won't let it be removed either, so after a disk error, start again with the lists that you want.
+
+A build from before `--retire` may refuse a run in which a controller has been retired, as damaged. It leaves the run as it is.
+
 ## What's proved
 These are proved of every message, from when the owner takes it until it has written the datagrams to send (`Owner.receive` in src/owner.stet):
 - A resume from sleep gets exactly one reason. It's the highest-priority source that was pending, or unknown if none was. The cycle's `sources` are exactly those that were pending, in order of priority.
 - A `pending` that's accepted during suspend entry is recorded in an abort and leaves its source not pending, so the source can't be a wake reason unless it's reported again. An abort's `sources` are only those whose reports arrived during that cycle's entry.
 - A `cancelled` that's accepted during its cycle's entry leaves the board awake, with the same sources pending. If no `pending` was accepted during that entry, the cycle ends then as `abort=unknown`, with no sources, and nothing else gives that verdict. Otherwise the abort and its sources stand.
 - A notice of a step that has passed, such as `cancelled` for a cycle that's asleep or over, doesn't change the board or the history.
-- For each verdict, one datagram is addressed to each controller that has had a message accepted, at the address of its latest. They all give the verdict that's in the history, and so does every `ok` or `ignored` that answers a notice about that cycle.
+- For each verdict, one datagram is addressed to each controller that has had a message accepted and isn't retired, and to no other, at the address of its latest. They all give the verdict that's in the history, and so does every `ok` or `ignored` that answers a notice about that cycle.
 - A message whose sequence number isn't newer is answered `ignored`. It doesn't change the board, a sequence number or an address, and nor does a notice that's refused.
 - The answer is `ok` just when the message was accepted. A newer report always is, and so is a newer notice of the next step of a cycle that's under way, or one that cancels its entry, however short memory is. `full` only answers a notice that would begin a cycle, and only when the memory check said that there's no room.
 - The history has every verdict, once and in order, and a cycle's verdict and times never change.
@@ -95,16 +112,21 @@ These are proved of keeping the run:
 - When the run that was read is restored, the owner has exactly its history, phase, pending sources, sequence numbers and addresses. The rules above hold from any such state.
 - The table that takes a saved priority list to the new one keeps each name. Renumbering a record by it changes only the sources' numbers, and keeps their order.
 
-The rest of a restart is only tested: reading the records back in order, compaction, dropping a write that was cut short, each refusal to start, that queries write nothing, and that the server stops when a save fails.
+These are proved of retiring:
+- A retired controller is never pending. No cycle comes to name it as its reason or among its `sources`, and the parser accepts no datagram of its. That the owner is only handed messages from controllers on the board is checked on every message.
+- Once the records have been read, retiring changes only that the retired aren't pending. Every other source is pending just if it was, and the phase, history, sequence numbers and addresses stay the same. Reading a record of an earlier retirement changes no more than that.
+- The controllers on the board are those of `--priority`, whatever was saved.
+
+The rest of a restart is only tested: reading `--retire`, finding who has been left out, remembering who's retired, reading the records back in order, compaction, dropping a write that was cut short, each refusal to start, that queries write nothing, and that the server stops when a save fails.
 
 These are proved of the steps on either side:
 - If the priority list is accepted, its names keep their order and are all different. If a controller's datagram is accepted by the parser, the message has the controller, number and meaning that it spells. That valid ones are accepted is only tested.
 - The parsers take a datagram as a request, to be accepted or given an error, just when it begins with one of that port's words.
-- A search returns just the cycles that match, newest first and at most ten to a page, and following `more before=N` skips none and repeats none. Reading its filters and wording its page are only tested.
+- A search returns just the cycles that match, newest first and at most ten to a page, and following `more before=N` skips none and repeats none. Reading its filters, wording its page and ending one that wouldn't fit in a datagram are only tested.
 - Parsing a datagram, deciding a verdict and searching the history can't panic.
 
 The proofs are about calls that return, so they don't show that the process has the memory to finish one. Whether the memory check leaves enough is only tested. So are the sockets and the mailbox, which carry datagrams to and from the owner, the rest of each answer's words, `status`, logging and the exit codes. The network may still lose a verdict.
 
 That a source has a name in the priority list is checked at run time, whenever a reply is worded. Only a bug could fail that check, and it would stop the server.
 
-The tests compare the rules, and the whole server's datagrams and log, with a plain model, and each abort's blame with what a simulated host really did. They also run several controllers at once on a simulated network that loses, repeats and delays datagrams, and run the built server with the largest roster and until its memory is full. With `--data`, they compare the server with the model through power cuts and changes of priority, inject crashes and disk faults from the first start on, kill the built server as it works, and restart it on a full run and on 300,000 cycles.
+The tests compare the rules, and the whole server's datagrams and log, with a plain model, and each abort's blame with what a simulated host really did. They also run several controllers at once on a simulated network that loses, repeats and delays datagrams, and run the built server with the largest roster and until its memory is full. With `--data`, they compare the server with the model through power cuts, changes of priority and retirements, inject crashes and disk faults from the first start on, kill the built server as it works, and restart it on a full run, on 300,000 cycles, and with 128 controllers on the board and 128 retired.
