@@ -56,7 +56,7 @@ pub fn open(
   if saved_roster is none { journal.append(record) }
   _ = io.open_to_write("{folder}/{marker_name}")
 
-  // This retires controllers and brings them back, so nothing that can fail may come after it.
+  // This retires controllers and brings them back, so it comes after all that the disk can refuse.
   if saved_roster is some(previous) and previous != record { journal.append(record) }
   (journal, roster, run)
 }

@@ -22,9 +22,7 @@ data Options is cli.Cli {
   query_port: net.Port,  // where engineers send their queries
   data: cli.File?,       // a folder that keeps the run, so that a restart carries on
   retire: Text?,         // controllers to take out of that run, as in radio,keypad
-}
-  where port != query_port, "--port and --query-port have to differ",
-    retire is none or data is not none, "--retire needs --data"
+} where port != query_port, "--port and --query-port have to differ"
 
 // The exit code is 2 for a bad option, and 1 for any other failure.
 pub fn main() -> u8 { run(min_log_growth: 4 << 20) }
@@ -32,7 +30,11 @@ pub fn main() -> u8 { run(min_log_growth: 4 << 20) }
 // Tests pass less, to have the log compacted often.
 pub fn run(min_log_growth: Int) -> u8 {
   options = cli.read<Options>("wake-arbiter") catch e { return cli.report(e) }
-  (roster, retiring) = parse_names(options) catch e {
+  if options.retire is not none and options.data is none {
+    return cli.report(cli.invalid("wake-arbiter", "--retire needs --data"))
+  }
+
+  (roster, retiring) = parse_names(options.priority, options.retire) catch e {
     return cli.report(cli.invalid("wake-arbiter", "{e}"))
   }
 
@@ -51,9 +53,9 @@ pub fn run(min_log_growth: Int) -> u8 {
   0
 }
 
-fn parse_names(options: Options) -> (Roster, Set<Text>) {
-  roster = Roster.parse(options.priority)
-  list = options.retire else return (roster, Set())
+fn parse_names(priority: Str, retire: Text?) -> (Roster, Set<Text>) {
+  roster = Roster.parse(priority)
+  list = retire else return (roster, Set())
   (roster, roster.parse_retiring(list))
 }
 
