@@ -96,7 +96,7 @@ Its source isn't pending. It has the sequence number and address that it had bef
 A build from before `--retire` may refuse a run in which a controller has been retired, as damaged. It leaves the run as it is.
 
 ## What's proved
-These are proved of every message, from when the owner takes it until it has written the datagrams to send (`Owner.receive` in src/owner.stet):
+One task, the *owner*, holds the run and takes each controller's message in turn. These are proved of every message, from when the owner takes it until it has worded the datagrams to send (`Owner.receive` in src/owner.stet):
 - A resume from sleep gets exactly one reason. It's the highest-priority source that was pending, or unknown if none was. The cycle's `sources` are exactly those that were pending, in order of priority.
 - A `pending` that's accepted during suspend entry is recorded in an abort and leaves its source not pending, so the source can't be a wake reason unless it's reported again. An abort's `sources` are only those whose reports arrived during that cycle's entry.
 - A `cancelled` that's accepted during its cycle's entry leaves the board awake, with the same sources pending. If no `pending` was accepted during that entry, the cycle ends then as `abort=unknown`, with no sources, and nothing else gives that verdict. Otherwise the abort and its sources stand.
@@ -106,27 +106,32 @@ These are proved of every message, from when the owner takes it until it has wri
 - The answer is `ok` just when the message was accepted. A newer report always is, and so is a newer notice of the next step of a cycle that's under way, or one that cancels its entry, however short memory is. `full` only answers a notice that would begin a cycle, and only when the memory check said that there's no room.
 - The history has every verdict, once and in order, and a cycle's verdict and times never change.
 
-These are proved of keeping the run:
-- With `--data`, the owner logs nothing about an accepted message, and gives out no answer or verdict for it, until its changes have been appended to Stet's write-ahead log, which syncs them. A message that isn't accepted saves nothing.
+That a run survives a restart is only tested as a whole. These steps of it are proved:
+- While the owner has a `--data` folder, an accepted message gets no answer, verdict or log line until its changes have been saved. Stet's write-ahead log does the syncing. A message that isn't accepted saves nothing.
 - Those changes are complete. Added to a run that was up to date, they give exactly the board and history that the message left, and change that controller's number and address and no other's.
-- When the run that was read is restored, the owner has exactly its history, phase, pending sources, sequence numbers and addresses. The rules above hold from any such state.
-- The table that takes a saved priority list to the new one keeps each name. Renumbering a record by it changes only the sources' numbers, and keeps their order.
+- The owner starts with exactly the history, phase, pending sources, sequence numbers and addresses that it's handed, and the rules above hold from there.
+- When a saved record is converted to a new `--priority`, it names the same controllers in the same order, and nothing else in it changes.
 
 These are proved of retiring:
 - A retired controller is never pending. No cycle comes to name it as its reason or among its `sources`, and the parser accepts no datagram of its. That the owner is only handed messages from controllers on the board is checked on every message.
-- Once the records have been read, retiring changes only that the retired aren't pending. Every other source is pending just if it was, and the phase, history, sequence numbers and addresses stay the same. Reading a record of an earlier retirement changes no more than that.
+- The step that retires controllers only stops them from being pending. Every other source is pending just if it was, and the phase, history, sequence numbers and addresses stay the same. So it is when an earlier retirement is read back.
 - The controllers on the board are those of `--priority`, whatever was saved.
 
-The rest of a restart is only tested: reading `--retire`, finding who has been left out, remembering who's retired, reading the records back in order, compaction, dropping a write that was cut short, each refusal to start, that queries write nothing, and that the server stops when a save fails.
+The rest of keeping a run and retiring is only tested:
+- that `--data` gives the owner its folder, and that the owner is handed the run as it was read;
+- reading the records back in order, and dropping a write that was cut short;
+- compaction, which rewrites the whole run on disk while the server works;
+- reading `--retire`, finding who has been left out, and remembering who's retired;
+- each refusal to start, that queries write nothing, and that the server stops when a save fails.
 
-These are proved of the steps on either side:
+These are proved of reading what's sent, and of searching the history:
 - If the priority list is accepted, its names keep their order and are all different. If a controller's datagram is accepted by the parser, the message has the controller, number and meaning that it spells. That valid ones are accepted is only tested.
 - The parsers take a datagram as a request, to be accepted or given an error, just when it begins with one of that port's words.
 - A search returns just the cycles that match, newest first and at most ten to a page, and following `more before=N` skips none and repeats none. Reading its filters, wording its page and ending one that wouldn't fit in a datagram are only tested.
 - Parsing a datagram, deciding a verdict and searching the history can't panic.
 
-The proofs are about calls that return, so they don't show that the process has the memory to finish one. Whether the memory check leaves enough is only tested. So are the sockets and the mailbox, which carry datagrams to and from the owner, the rest of each answer's words, `status`, logging and the exit codes. The network may still lose a verdict.
+The proofs are about calls that return, so they don't show that the process has the memory to finish one. Whether the memory check leaves enough is only tested. So are the sockets, the mailbox and the owner's loop, which carry each datagram in and out, the rest of each answer's words, `status`, logging and the exit codes. The network may still lose a verdict.
 
-That a source has a name in the priority list is checked at run time, whenever a reply is worded. Only a bug could fail that check, and it would stop the server.
+That each source in a reply has a name is checked at run time. Only a bug could fail that check, and it would stop the server.
 
 The tests compare the rules, and the whole server's datagrams and log, with a plain model, and each abort's blame with what a simulated host really did. They also run several controllers at once on a simulated network that loses, repeats and delays datagrams, and run the built server with the largest roster and until its memory is full. With `--data`, they compare the server with the model through power cuts, changes of priority and retirements, inject crashes and disk faults from the first start on, kill the built server as it works, and restart it on a full run, on 300,000 cycles, and with 128 controllers on the board and 128 retired.
