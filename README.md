@@ -119,7 +119,7 @@ These are proved of retiring:
 
 The rest of keeping a run and retiring is only tested:
 - that `--data` gives the owner its folder, and that the owner is handed the run as it was read;
-- reading the records back in order, and dropping a write that was cut short;
+- reading the records back in order, converting each from the list that it was saved under, and dropping a write that was cut short;
 - compaction, which rewrites the whole run on disk while the server works;
 - reading `--retire`, finding who has been left out, and remembering who's retired;
 - each refusal to start, that queries write nothing, and that the server stops when a save fails.
