@@ -1,4 +1,5 @@
 // These tests run the real main on a simulated network and clock.
+import runtime
 import time
 import server/scenarios {
   power_loss, start, wait, checkpoint, run_command, send_sigterm, udp_connect_to, write_bytes,
@@ -234,6 +235,37 @@ test "later notices about a cancelled cycle get its verdict, and leave the next 
     expect send("lid", "suspended lid 2 1") == "ok lid 2 cycle=1 abort=unknown\n"
     expect ask("status") == ["cycle=2 phase=entering pending="]
     expect ask("history") == ["cycle=1 abort=unknown sources=", "end"]
+  })
+}
+
+test "a notice that gets full still ends the abort before it, and later reports are pending" {
+  with_roster(five_controllers, () => {
+    accept("power", "suspending power 1 1")
+    accept("lid", "pending lid 1")
+    for name in ["power", "lid"] { expect receive(name) == "verdict {name} cycle=1 abort=lid\n" }
+
+    runtime.simulate_memory_shortage(true)
+    expect send("power", "suspending power 2 2") == "full power 2\n"
+    expect ask("status") == ["cycle=2 phase=awake pending="]
+    expect send("radio", "pending radio 1") == "ok radio 1\n"
+    expect send("power", "cancelled power 3 2") == "early power 3 cycle=2 phase=awake\n"
+    expect send("timer", "pending timer 1") == "ok timer 1\n"
+    expect ask("status") == ["cycle=2 phase=awake pending=radio,timer"]
+    expect ask("history") == ["cycle=1 abort=lid sources=lid", "end"]
+  })
+}
+
+test "a notice that's ignored or early doesn't end an abort, however short memory is" {
+  is_short = each(false, true)
+  with_roster(five_controllers, () => {
+    accept("power", "suspending power 5 1")
+    accept("lid", "pending lid 1")
+    expect receive("power") == "verdict power cycle=1 abort=lid\n"
+    runtime.simulate_memory_shortage(is_short)
+    expect send("power", "suspending power 5 2") == "ignored power 5 last=5\n"
+    expect send("power", "suspending power 6 3") == "early power 6 cycle=1 phase=aborting\n"
+    accept("radio", "pending radio 1")
+    expect ask("history") == ["cycle=1 abort=lid sources=lid,radio", "end"]
   })
 }
 

@@ -25,9 +25,10 @@ def server(names, log=None, data=None, retire=(), **env):
     )
     try:
         assert process.stdout.readline() == b"ready\n"
-        yield
-        process.terminate()
-        assert process.wait(10) == 0
+        yield process
+        if process.returncode is None:  # It's set only if the test itself has waited for the exit.
+            process.terminate()
+            assert process.wait(10) == 0
     finally:
         process.kill()
 

@@ -14,10 +14,10 @@ def contents(folder):
 
 
 def full_run(folder):
-    """The last cycle is still under way when memory runs short."""
+    """The server is killed as soon as it has answered the retry of an abort with `full`."""
     names = ["lid", "timer"]
     lid, timer, engineer = connect(PORT), connect(PORT), connect(QUERY_PORT)
-    with server(names, subprocess.DEVNULL, folder, STET_MEMORY="16M"):
+    with server(names, subprocess.DEVNULL, folder, STET_MEMORY="16M") as process:
         for cycle in itertools.count(1):
             answer = report(lid, "suspending", "lid", cycle)
             if not answer.startswith("ok "):
@@ -27,14 +27,25 @@ def full_run(folder):
 
         assert answer.startswith("full lid ") and cycle > 10_000, (answer, cycle)
         history = ask(engineer, "history")
+        process.kill()
+        process.wait()
 
     last = cycle - 1
     with server(names, None, folder, STET_MEMORY="16M"):
         assert ask(engineer, "history") == history
-        assert ask(engineer, "status") == f"cycle={last} phase=aborting pending=\n"
+        assert ask(engineer, "status") == f"cycle={cycle} phase=awake pending=\n"
         assert ask(timer, "pending timer 1") == "ok timer 1\n"
         assert ask(timer, f"suspended timer 2 {last}") == f"ok timer 2 cycle={last} abort=lid\n"
-        assert ask(engineer, "history").startswith(f"cycle={last} abort=lid sources=lid,timer ")
+        assert ask(engineer, "history") == history
+
+    with server(names, None, folder, STET_MEMORY="100M"):
+        assert ask(engineer, "status") == f"cycle={cycle} phase=awake pending=timer\n"
+        for step in ["suspending", "suspended", "resumed"]:
+            accept(timer, step, "timer", cycle)
+        assert [line.split()[:3] for line in ask(engineer, "history").splitlines()[:2]] == [
+            [f"cycle={cycle}", "wake=timer", "sources=timer"],
+            [f"cycle={last}", "abort=lid", "sources=lid"],
+        ]
 
 
 def long_run(folder):

@@ -68,12 +68,13 @@ def full_during_abort():
 
         assert answer.startswith("full lid ") and cycle > 10_000, (answer, cycle)
         last = cycle - 1
-        assert ask(engineer, "status") == f"cycle={last} phase=aborting pending=\n"
+        assert ask(engineer, "status") == f"cycle={cycle} phase=awake pending=\n"
         assert ask(timer, "pending timer 1") == "ok timer 1\n"
+        assert ask(timer, f"cancelled timer 2 {cycle}") == f"early timer 2 cycle={cycle} phase=awake\n"
         assert ask(timer, f"suspending timer 2 {cycle}") == "full timer 2\n"
         assert ask(timer, f"suspended timer 2 {last}") == f"ok timer 2 cycle={last} abort=lid\n"
-        assert ask(engineer, "status") == f"cycle={cycle} phase=awake pending=\n"
-        assert ask(engineer, "history").startswith(f"cycle={last} abort=lid sources=lid,timer ")
+        assert ask(engineer, "status") == f"cycle={cycle} phase=awake pending=timer\n"
+        assert ask(engineer, "history").startswith(f"cycle={last} abort=lid sources=lid ")
 
 
 def full_of_cancels():
