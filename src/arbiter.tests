@@ -15,8 +15,8 @@ test "the arbiter agrees with a plain model" (rounds: List<[Move; 8]>) {
     for move in moves {
       message = model.message_for(move)
       var was_accepted = true
-      _ = arbiter.receive(message, Clock.now(), has_room: true) catch _ { was_accepted = false }
-      expect was_accepted == model.receive(message)
+      _ = arbiter.receive(message, Clock.now(), move.has_room()) catch _ { was_accepted = false }
+      expect was_accepted == model.receive(message, move.has_room())
       expect arbiter.board.history.map(cycle => (cycle.verdict, cycle.sources)) == model.history
       expect arbiter.board.current_cycle() == model.cycle()
     }

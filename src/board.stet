@@ -154,9 +154,14 @@ spec fn leaves_entry(event: Event, cycle: Int) -> Bool {
   announces(event, :suspended, cycle) or announces(event, :cancelled, cycle)
 }
 
+// Whether the notice says that the host is past that cycle's entry.
+pub spec fn has_moved_on(notice: Notice, cycle: Int) -> Bool {
+  notice.cycle > cycle or (notice.cycle == cycle and notice.step is not :suspending)
+}
+
 spec fn is_in_entry(board: Board) -> Bool { board.phase is :entering(_) | :aborting }
 
-spec fn is_in_entry_of(board: Board, cycle: Int) -> Bool {
+pub spec fn is_in_entry_of(board: Board, cycle: Int) -> Bool {
   match board.phase {
     :entering(_) => cycle == board.history.size + 1
     :aborting => cycle == board.history.size

@@ -377,13 +377,19 @@ fn Protocol.newest_page(self) -> List<Text> {
 }
 
 // Returns each datagram that the message brings, after its address.
-fn Protocol.receive(edit self, sender: Str, message: Message) -> List<(Text, Text)> {
+fn Protocol.receive(
+  edit self,
+  sender: Str,
+  message: Message,
+  has_room: Bool,
+) -> List<(Text, Text)> {
   if @rules.retired[message.source] { return [(sender, "error unknown-controller\n")] }
 
   subject = "{controllers[message.source]} {message.sequence}"
   last = @rules.last[message.source]
   next = @rules.history.size + 1
-  was_accepted = @rules.receive(message)
+  is_full = not has_room and @rules.would_begin_cycle(message.event)
+  was_accepted = @rules.receive(message, has_room)
   repeated = if message.event is :notice(notice) and notice.cycle <= @rules.history.size {
     " {@verdict(notice.cycle)}"
   } else {
@@ -394,6 +400,7 @@ fn Protocol.receive(edit self, sender: Str, message: Message) -> List<(Text, Tex
     return [(sender, "ignored {subject} last={last}{repeated}\n")]
   }
 
+  if is_full { return [(sender, "full {subject}\n")] }
   if not was_accepted { return [(sender, "early {subject} {@position()}\n")] }
 
   @addresses[message.source] = sender
@@ -435,7 +442,10 @@ fn Protocol.compare(edit self, moves: [(Controller, Move)]) {
   for (socket, move) in moves {
     sender = controllers[socket]
     message = @rules.message_for(move)
-    expect exchange(sender, datagram_for(message)).sorted() == @receive(sender, message).sorted()
+    runtime.simulate_memory_shortage(not move.has_room())
+    arrived = exchange(sender, datagram_for(message))
+    runtime.simulate_memory_shortage(false)
+    expect arrived.sorted() == @receive(sender, message, move.has_room()).sorted()
     expect ask("status") == [@status()]
   }
 

@@ -6,8 +6,11 @@ import ./board { Event, Notice, Source, Step, Verdict }
 // Three controllers and numbers close to the current ones make collisions common.
 pub type Controller = u8 where it < 3
 pub type Offset = Int where -1 <= it <= 1
-pub type Action = latch | clear | notify(Step, cycle_offset: Offset) | notify_next | cancel
-pub data Move { source: Controller, sequence_offset: Offset, action: Action }
+pub type Action = latch | clear | notify(Step, cycle_offset: Offset) | notify_next | cancel | retry
+pub type Memory = Int where 0 <= it <= 3  // It's short at 3.
+pub data Move { source: Controller, sequence_offset: Offset, action: Action, memory: Memory }
+
+pub fn Move.has_room(self) -> Bool { @memory < 3 }
 
 // The rules, from the words of SPEC.md and README.md. It counts steps instead of keeping a phase.
 pub data Model {
@@ -28,10 +31,20 @@ pub fn Model.retire(edit self, source: Source) {
   @pending[source] = false
 }
 
-// Returns false if the message doesn't count.
-pub fn Model.receive(edit self, message: Message) -> Bool {
+pub fn Model.would_begin_cycle(self, event: Event) -> Bool {
+  (@steps_taken % 3 == 0 or @is_aborted())
+    and event == :notice(Notice { step: :suspending, cycle: @history.size + 1 })
+}
+
+// Returns false if the message isn't accepted.
+pub fn Model.receive(edit self, message: Message, has_room: Bool = true) -> Bool {
   if @retired[message.source] { return false }
   if message.sequence <= @last[message.source] { return false }
+  if not has_room and @would_begin_cycle(message.event) {
+    @steps_taken = 3 * @history.size  // Every cycle before it is over all the same.
+    return false
+  }
+
   match message.event {
     :latched => @latch(message.source)
     :cleared => @pending[message.source] = false
@@ -89,6 +102,7 @@ pub fn Model.message_for(self, move: Move) -> Message {
     :notify(step, offset) => :notice(Notice { step, cycle: max(@cycle() + offset, 1) })
     :notify_next => :notice(Notice { step: Step.all[@steps_taken % 3], cycle: @cycle() })
     :cancel => :notice(Notice { step: :cancelled, cycle: @cycle() })
+    :retry => :notice(Notice { step: :suspending, cycle: @history.size + 1 })
   }
 
   // Two moves in three are newer, and one of those skips a number. The rest are copies or older.

@@ -4,7 +4,7 @@ import server/config
 import server/mailbox
 import ./address { Address }
 import ./arbiter { Arbiter, Message, Sequence, forgets_nothing, has_heard_from, is_newer }
-import ./board { Board, Cycle, Source, begins_cycle, continues_cycle }
+import ./board { Board, Cycle, Source, begins_cycle, continues_cycle, has_moved_on, is_in_entry_of }
 import ./history
 import ./journal { Journal }
 import ./replies
@@ -172,6 +172,28 @@ fn Owner.receive(edit self, sender: Address, message: Message) -> List<Datagram>
       if source >= @roster.on_board and mentions(cycle, source) {
         (old @arbiter.board.history).get(at) is some(was) and mentions(was, source)
       }
+    }
+  }
+
+  // However short memory is, a source is only blamed for an abort by its own report, during that
+  // cycle's entry.
+  claim every at, cycle in @arbiter.board.history {
+    every blamed in cycle.sources {
+      cycle.verdict is :wake(_)
+        or ((old @arbiter.board.history).get(at) is some(was) and was.sources.has(blamed))
+        or (blamed == message.source
+          and message.event is :latched
+          and is_in_entry_of(old @arbiter.board, cycle.number))
+    }
+  }
+
+  // And an entry is over once the host says that it has moved on, unless it's told that its notice
+  // is ignored or early.
+  claim if message.event is :notice(notice)
+      and not result[0].text.starts_with("ignored ")
+      and not result[0].text.starts_with("early ") {
+    every cycle: Int {
+      if has_moved_on(notice, cycle) { not is_in_entry_of(@arbiter.board, cycle) }
     }
   }
 
