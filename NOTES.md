@@ -17,8 +17,9 @@ None.
    during its entry.
 7. When memory is short, only a notice that would begin a cycle is refused for it. A cycle that's under
    way can finish, or be cancelled.
-8. A source is blamed for an abort only if its report arrived during that cycle's entry. An abort is
-   `unknown` only if the host cancelled before any did.
+8. However short memory is, a source is blamed for an abort only if its report arrived during that
+   cycle's entry, before the host said that it had moved on. An abort is `unknown` only if the host
+   cancelled before any did.
 9. With `--data`, whatever the server has told anyone survives any stop: no accepted message is lost or
    counted twice, and no verdict changes.
 10. Every rule that holds within a run holds across its restarts.
@@ -40,7 +41,7 @@ None.
   number and address. That includes `cancelled` for a cycle that's asleep or over, and any notice
   about a cancelled cycle.
 - `cancelled` for a cycle that hasn't begun is `early`.
-- An `early` or `full` notice doesn't use up its sequence number.
+- An `early` or `full` notice doesn't use up its sequence number, or change where verdicts go.
 - The log names only the first source of an abort, or `unknown` if it has none. Lines that aren't read
   in time are dropped.
 - A query with an unknown or repeated filter is an error.

@@ -45,7 +45,7 @@ A source latches when its report arrives. So a report from suspend entry that's 
 
 When a cycle is decided, each controller that has had a datagram accepted, and isn't retired, gets `verdict NAME cycle=N wake=SOURCE`, `… wake=unknown`, `… abort=SOURCE` or `… abort=unknown`, at the address of its latest. That's sent once, but `ok` and `ignored` also end with the verdict when they answer a notice about a decided cycle.
 
-An abort is announced at the first latch. Later ones join it in the history, until the host sends `suspended`, `resumed` or `cancelled` for that cycle, or `suspending` for the next.
+An abort is announced at the first latch. Later ones join it in the history, until the host sends `suspended`, `resumed` or `cancelled` for that cycle, or `suspending` for the next. That `suspending` ends the abort even if it gets `full`. The board is then awake, so later reports are pending. No other refused notice changes anything.
 
 If the host cancels before any latch, the cycle ends there as `abort=unknown`, with no sources, and the board is awake. Sources that were pending stay pending. A host that gives up has to say `cancelled`: its `resumed` would get `early`, since it may have overtaken `suspended`.
 
@@ -62,7 +62,7 @@ These go to the query port.
 The whole history is kept in memory, with or without `--data`. Each 100 MB holds about 300,000 cycles, and `STET_MEMORY=2G` sets the limit.
 
 ## Keeping the run
-With `--data DIR`, each accepted message is synced to disk before it's answered, so the disk sets the pace. After SIGTERM, a kill or a power cut, a start on the same DIR has the same history, cycle, phase, pending sources, sequence numbers and addresses by the time it prints `ready`. A cycle that was under way goes on, and no verdict is sent or logged again. A message that wasn't answered was kept whole or not at all, so send it again. Without the option, the server writes no files.
+With `--data DIR`, each accepted message is synced to disk before it's answered, so the disk sets the pace. So is the end of an abort by a notice that gets `full`. After SIGTERM, a kill or a power cut, a start on the same DIR has the same history, cycle, phase, pending sources, sequence numbers and addresses by the time it prints `ready`. A cycle that was under way goes on, and no verdict is sent or logged again. A message that wasn't answered was kept whole or not at all, so send it again. Without the option, the server writes no files.
 
 **To begin a fresh run,** name a folder that's missing or empty. To reuse the name, stop the server and move or remove the whole folder. The host then counts from cycle 1.
 
@@ -98,17 +98,18 @@ A build from before `--retire` may refuse a run in which a controller has been r
 ## What's proved
 One task, the *owner*, holds the run and takes each controller's message in turn. These are proved of every message, from when the owner takes it until it has worded the datagrams to send (`Owner.receive` in src/owner.stet):
 - A resume from sleep gets exactly one reason. It's the highest-priority source that was pending, or unknown if none was. The cycle's `sources` are exactly those that were pending, in order of priority.
-- A `pending` that's accepted during suspend entry is recorded in an abort and leaves its source not pending, so the source can't be a wake reason unless it's reported again. An abort's `sources` are only those whose reports arrived during that cycle's entry.
+- A `pending` that's accepted during suspend entry is recorded in an abort and leaves its source not pending, so the source can't be a wake reason unless it's reported again.
+- However short memory is, an abort's `sources` are only those whose reports arrived during that cycle's entry. The entry is over once a notice of a later step or cycle is accepted or gets `full`.
 - A `cancelled` that's accepted during its cycle's entry leaves the board awake, with the same sources pending. If no `pending` was accepted during that entry, the cycle ends then as `abort=unknown`, with no sources, and nothing else gives that verdict. Otherwise the abort and its sources stand.
 - A notice of a step that has passed, such as `cancelled` for a cycle that's asleep or over, doesn't change the board or the history.
 - For each verdict, one datagram is addressed to each controller that has had a message accepted and isn't retired, and to no other, at the address of its latest. They all give the verdict that's in the history, and so does every `ok` or `ignored` that answers a notice about that cycle.
-- A message whose sequence number isn't newer is answered `ignored`. It doesn't change the board, a sequence number or an address, and nor does a notice that's refused.
+- A message whose sequence number isn't newer is answered `ignored`. It doesn't change the board, a sequence number or an address, and nor does a notice that's `early`. One that gets `full` leaves the board awake, with the same history, pending sources, sequence numbers and addresses.
 - The answer is `ok` just when the message was accepted. A newer report always is, and so is a newer notice of the next step of a cycle that's under way, or one that cancels its entry, however short memory is. `full` only answers a notice that would begin a cycle, and only when the memory check said that there's no room.
 - The history has every verdict, once and in order, and a cycle's verdict and times never change.
 
 That a run survives a restart is only tested as a whole. These steps of it are proved:
-- While the owner has a `--data` folder, an accepted message gets no answer, verdict or log line until its changes have been saved. Stet's write-ahead log does the syncing. A message that isn't accepted saves nothing.
-- Those changes are complete. Added to a run that was up to date, they give exactly the board and history that the message left, and change that controller's number and address and no other's.
+- While the owner has a `--data` folder, an accepted message gets no answer, verdict or log line until its changes have been saved. Stet's write-ahead log does the syncing. A `full` that ends an abort waits likewise, and saves just the phase and the pending sources. Any other message that isn't accepted saves nothing.
+- An accepted message's changes are complete. Added to a run that was up to date, they give exactly the board and history that the message left, and change that controller's number and address and no other's.
 - The owner starts with exactly the history, phase, pending sources, sequence numbers and addresses that it's handed, and the rules above hold from there.
 - When a saved record is converted to a new `--priority`, it names the same controllers in the same order, and nothing else in it changes.
 

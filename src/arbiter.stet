@@ -7,7 +7,7 @@ pub type Sequence = u64
 
 pub data Message { source: Source, sequence: Sequence, event: Event }
 
-// Why a message changed nothing. An early notice doesn't use up its sequence number, so the notice
+// Why a message wasn't accepted. An early notice doesn't use up its sequence number, so the notice
 // that it overtook still counts, and it can then be sent again as it was.
 pub type Rejection = stale(last: Sequence) | early | history_full
 
@@ -43,18 +43,30 @@ pub spec fn is_newer(arbiter: Arbiter, message: Message) -> Bool {
   }
 }
 
+pub spec fn is_same_but_awake(was: Arbiter, now: Arbiter) -> Bool {
+  now.board.phase is :awake
+    and identical(now.board.pending, was.board.pending)
+    and now.board.history == was.board.history
+    and identical(now.last_accepted, was.last_accepted)
+}
+
 // Returns the cycle that this message gave a verdict, if any. Without `has_room` no new cycle
 // begins, since the history has to keep every one.
 pub fn Arbiter.receive(edit self, message: Message, now: Moment, has_room: Bool) -> Cycle?
     fails Rejection {
   spec is_new = is_newer(old self, message)
 
-  // A duplicated or reordered message is rejected, and a rejected message changes nothing.
+  // A duplicated or reordered message is rejected.
   claim if not is_new {
     fails :stale(last) and (old @last_accepted).get(message.source) == last
   }
 
-  claim if fails { identical(self, old self) }
+  // A rejected message changes nothing, except that a lack of room leaves the board awake.
+  claim if fails :history_full {
+    is_same_but_awake(old self, self)
+  } else if fails {
+    identical(self, old self)
+  }
 
   // A newer message is accepted, unless it's a notice that's out of turn, or that would begin a
   // cycle when there's no room for one.
@@ -114,7 +126,10 @@ pub fn Arbiter.receive(edit self, message: Message, now: Moment, has_room: Bool)
   if message.event is :notice(notice) {
     timing = @board.timing(notice)
     if timing is :early { fail :early }
-    if timing is :due and notice.step is :suspending and not has_room { fail :history_full }
+    if timing is :due and notice.step is :suspending and not has_room {
+      @board.end_abort()
+      fail :history_full
+    }
   }
 
   @last_accepted[message.source] = message.sequence

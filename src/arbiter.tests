@@ -61,7 +61,10 @@ test "without room, an aborted cycle still takes latches and ends, but isn't ret
   }
 
   retry = notice_message(2, :suspending, 2)
-  expect arbiter.receive(retry, Clock.now(), has_room: false) fails :history_full
+  if each(true, false) {
+    expect arbiter.receive(retry, Clock.now(), has_room: false) fails :history_full
+  }
+
   leave = notice_message(2, each(Step.suspended, Step.resumed, Step.cancelled), 1)
   expect arbiter.receive(leave, Clock.now(), has_room: false) is none
   expect arbiter.board.phase is :awake

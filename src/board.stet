@@ -329,6 +329,11 @@ pub fn Board.after(self, source: Source, event: Event, now: Moment) -> (Board, C
   (board, decided)
 }
 
+// For a host that has gone on to its next attempt, when that cycle can't begin.
+pub fn Board.end_abort(edit self) {
+  if @phase is :aborting { @phase = :awake }
+}
+
 fn Board.latch(edit self, source: Source, now: Moment) -> Cycle? {
   match @phase {
     :awake | :asleep(_) => @pending.add(source)

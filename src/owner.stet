@@ -3,7 +3,9 @@ import logging
 import server/config
 import server/mailbox
 import ./address { Address }
-import ./arbiter { Arbiter, Message, Sequence, forgets_nothing, has_heard_from, is_newer }
+import ./arbiter {
+  Arbiter, Message, Sequence, forgets_nothing, has_heard_from, is_newer, is_same_but_awake,
+}
 import ./board { Board, Cycle, Source, begins_cycle, continues_cycle, has_moved_on, is_in_entry_of }
 import ./history
 import ./journal { Journal }
@@ -94,8 +96,7 @@ fn Owner.handle(
     last Owner.receive returned datagrams and result == datagrams
   }
 
-  // An accepted message isn't answered, announced or logged until it's saved, and no other is
-  // saved.
+  // An accepted message isn't answered, announced or logged until it's saved.
   claim (kept is none) == (old kept is none)
   claim if succeeds and kept is not none and has_accepted(old self, self, message) {
     any Journal.save(_, facts) returned _ {
@@ -107,18 +108,36 @@ fn Owner.handle(
   }
 
   claim before Owner.log(_, _) { old kept is none or Journal.save returned _ }
-  claim if kept is none or not has_accepted(old self, self, message) {
+
+  // Nor is a refused one that changed the board, whose number and address aren't saved. No other
+  // saves anything.
+  claim if succeeds
+      and kept is not none
+      and not has_accepted(old self, self, message)
+      and not identical(@arbiter.board, old @arbiter.board) {
+    Journal.save.calls.size == 1
+      and any Journal.save(_, facts) returned _ { facts == [saved.position(@arbiter.board)] }
+  }
+
+  claim if kept is none
+      or (not has_accepted(old self, self, message)
+        and identical(@arbiter.board, old @arbiter.board)) {
     Journal.save never called and Journal.compact_if_due never called
   }
 
   last = @arbiter.last_accepted.get(message.source)
+  phase = @arbiter.board.phase
   undecided = @arbiter.board.history.size + 1
   datagrams = @receive(sender, message)
   was_accepted = @arbiter.last_accepted.get(message.source) != last
-  if was_accepted and edit kept is some(disk) {
-    controller = Controller { last: message.sequence, address: sender.endpoint() }
-    disk.save(saved.changes(@arbiter.board, message.source, controller))
-    disk.compact_if_due(put => @describe(put))
+  if edit kept is some(disk) {
+    if was_accepted {
+      controller = Controller { last: message.sequence, address: sender.endpoint() }
+      disk.save(saved.changes(@arbiter.board, message.source, controller))
+      disk.compact_if_due(put => @describe(put))
+    } else if @arbiter.board.phase != phase {
+      disk.save([saved.position(@arbiter.board)])  // A notice that got `full` has ended an abort.
+    }
   }
 
   if @arbiter.board.recorded(undecided) is some(cycle) { @log(cycle) }
@@ -217,6 +236,8 @@ fn Owner.receive(edit self, sender: Address, message: Message) -> List<Datagram>
         @arbiter.board,
         (old @arbiter.board).after(message.source, message.event, now).0,
       )
+  } else if result[0].text.starts_with("full ") {
+    is_same_but_awake(old @arbiter, @arbiter) and identical(@addresses, old @addresses)
   } else {
     identical(self, old self)
   }

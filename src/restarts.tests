@@ -143,6 +143,27 @@ test "an abort that a full notice ended stays ended, and the notice's number and
   })
 }
 
+test "a full notice writes only if it ends an abort, and isn't answered if that can't be saved" {
+  fault = each(DiskFault.full, DiskFault.error)
+  with_data(() => {
+    abort_and_run_short()
+    since = checkpoint()
+    set_disk_fault(fault)
+    expect send("power", "suspending power 2 2") == ""
+    expect since.exit_codes() == [1] and since.was_logged("couldn't be saved")
+
+    set_disk_fault(:ok)
+    runtime.simulate_memory_shortage(false)
+    start([])
+    expect ask("status") == ["cycle=1 phase=aborting pending="]
+    runtime.simulate_memory_shortage(true)
+    expect send("power", "suspending power 2 2") == "full power 2\n"
+    before = files()
+    expect send("power", "suspending power 2 2") == "full power 2\n"
+    expect files() == before
+  })
+}
+
 test "an early notice isn't kept, and a second server can't have the folder" {
   with_data(() => {
     expect send("power", "suspended power 1 1") == "early power 1 cycle=1 phase=awake\n"

@@ -47,8 +47,8 @@ pub spec fn has_board(run: Run, board: Board) -> Bool {
 
 pub fn position(board: Board) -> Fact { :position(board.phase, board.pending.keys()) }
 
-// All that a message from this controller can have changed. An abort gains sources after its
-// verdict, so the newest cycle is there even if it isn't new.
+// All that an accepted message from this controller can have changed. An abort gains sources after
+// its verdict, so the newest cycle is there even if it isn't new.
 pub fn changes(board: Board, source: Source, controller: Controller) -> List<Fact> {
   var facts: List<Fact> = [:controller(source, controller), position(board)]
   if board.history.last() is some(newest) { facts.push(:cycle(newest)) }
