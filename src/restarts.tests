@@ -355,6 +355,36 @@ test "a fresh run doesn't begin among other files" {
   })
 }
 
+test "a fresh run doesn't begin among files that are named like a run's" {
+  names = each("run.sh", "run.log run.py", "run.2", "run.torn").words().list()
+  scenarios.run(main.main, autostart: false, () => {
+    for name in names { write_file("runs/soak/{name}", "") }
+
+    expect refusal(five_controllers, exit_code: 1).contains("isn't empty")
+  })
+}
+
+fn rename_in_folder(from: Str, to: Str) {
+  write_file("runs/soak/{to}", read_file_bytes("runs/soak/{from}") else panic("it's there"))
+  remove_file("runs/soak/{from}")
+}
+
+test "a fresh run doesn't begin on an archived one, which opens once it's put back" {
+  names = ["run.0", "run.1", "run.begun"]
+  with_data(() => {
+    wake_by_lid()
+    send_sigterm()
+    for name in names { rename_in_folder(name, "{name}.gz") }
+
+    expect refusal(five_controllers, exit_code: 1).contains("isn't empty")
+    for name in names { rename_in_folder("{name}.gz", name) }
+
+    write_file("runs/soak/run.sh", "")
+    start([])
+    expect ask("status") == ["cycle=2 phase=awake pending="]
+  })
+}
+
 test "a start on a full disk is refused, and a later one carries on" {
   with_data(() => {
     wake_by_lid()
