@@ -364,6 +364,67 @@ test "a fresh run doesn't begin among files that are named like a run's" {
   })
 }
 
+// Somebody else's file or folder, whose name is often one of the server's, or close to it.
+type Stem = u8 where it < 8
+type Ending = u8 where it < 8
+data Stranger { stem: Stem, ending: Ending, is_folder: Bool }
+type Strangers = List<Stranger> where 1 <= it.size <= 3
+
+const stems = ["run.0", "run.1", "run.torn", "run.begun", "run.end", "run", "lost+found.", ".run"]
+const endings = ["", "", "", "", "0", ".1", ".gz", "~"]
+
+fn Stranger.name(self) -> Text { "{stems[@stem]}{endings[@ending]}" }
+
+test "a start on a folder with anything of somebody else's and no run is refused, and leaves it alone" (
+  strangers: Strangers,
+) {
+  own = each("lost+found", "run.0", "run.1")  // It may be there too, but doesn't excuse the rest.
+  by_name = Map.of(strangers, stranger => (stranger.name(), stranger))
+  scenarios.run(main.main, autostart: false, () => {
+    if not by_name.has(own) { write_file("runs/soak/{own}", "") }
+    for name, stranger in by_name {
+      write_file("runs/soak/{name}{if stranger.is_folder { "/notes" } else { "" }}", "mine")
+    }
+
+    _ = refusal(five_controllers, exit_code: 1)
+  })
+}
+
+test "a fresh run begins on whatever first starts left, wherever they were cut short" {
+  has_lost_and_found = each(false, true)
+  stop = each(Stop.kill, Stop.power_loss)
+  scenarios.run(() => run_main(1 << 20), autostart: false, () => {
+    if has_lost_and_found { write_file("runs/soak/lost+found/#12", "found") }
+    udp_connect_to("engineer", 8091)
+    simulate(() => {
+      for _ in 0..2 {
+        start(options(five_controllers))
+        wait(1s)
+        halt(stop)
+      }
+    })
+
+    start(options(five_controllers))
+    expect ask("status") == ["cycle=1 phase=awake pending="]
+  })
+}
+
+test "a fresh run begins where a first start's first record was cut short, even twice" {
+  kept_bytes = each(0, 1, 10, 20)
+  with_data(() => {
+    for _ in 0..2 {
+      kill()
+      write_file(log_file, written_log()[..kept_bytes])
+      write_file(spare_file, "")
+      remove_file("runs/soak/run.begun")
+      start([])
+      expect ask("status") == ["cycle=1 phase=awake pending="]
+    }
+
+    expect files().has("runs/soak/run.torn") == (kept_bytes == 20)
+  })
+}
+
 fn rename_in_folder(from: Str, to: Str) {
   write_file("runs/soak/{to}", read_file_bytes("runs/soak/{from}") else panic("it's there"))
   remove_file("runs/soak/{from}")
