@@ -27,6 +27,8 @@ None.
     damaged run is never taken for a fresh one.
 12. While a controller is retired, no new cycle is blamed on it.
 13. Retiring one controller doesn't change whether any other is pending, or where its verdicts go.
+14. A fresh run never begins in a folder that holds anything the server didn't put there, other than
+    `lost+found`.
 
 ## Other rules
 - The plain text format in README.md is the team's own format that SPEC.md speaks of.
@@ -47,8 +49,8 @@ None.
 - A query with an unknown or repeated filter is an error.
 - With `--data`, an abort or an unknown wake is logged only once it's saved. A crash just then can cost
   it its log line and its `verdict` datagrams, since a restart repeats neither.
-- A folder that has other files in it but no run is refused with 1. One that has only `lost+found`
-  counts as empty.
+- Files that look just like what a first start leaves when it crashes are taken for the server's own.
+  Those are an empty `run.0` or `run.1`, or both with no whole record, and then perhaps `run.torn`.
 - A start that leaves out several controllers that have been heard from, and aren't retired, names them
   all.
 - Retiring a controller leaves the history as it was, even an abort that's still under way, and

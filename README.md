@@ -64,7 +64,7 @@ The whole history is kept in memory, with or without `--data`. Each 100 MB holds
 ## Keeping the run
 With `--data DIR`, each accepted message is synced to disk before it's answered, so the disk sets the pace. So is the end of an abort by a notice that gets `full`. After SIGTERM, a kill or a power cut, a start on the same DIR has the same history, cycle, phase, pending sources, sequence numbers and addresses by the time it prints `ready`. A cycle that was under way goes on, and no verdict is sent or logged again. A message that wasn't answered was kept whole or not at all, so send it again. Without the option, the server writes no files.
 
-**To begin a fresh run,** name a folder that's missing or empty. To reuse the name, stop the server and move or remove the whole folder. The host then counts from cycle 1.
+**To begin a fresh run,** name a folder that's missing or empty. It may have `lost+found`, and whatever a first start left when it crashed. Anything else gets the start refused, such as `run.sh` or a compressed run's `run.0.gz`, though a run that's already there may have other files beside it. To reuse the name, stop the server and move or remove the whole folder. The host then counts from cycle 1.
 
 **`--priority` may change** between starts. Names may be added or reordered, and the new order applies to `status` and every later resume. Decided cycles read as before. A name may be left out only if it has never had a datagram accepted in this run, or if it's retired. Otherwise the server names it and exits with 2.
 

@@ -10,6 +10,10 @@ import ./saved { Damaged, Fact, Record, Run }
 
 const log_name = "run"
 
+// The log's two files, and the one where it puts the remains of a write that was cut short.
+const log_files = ["run.0", "run.1"]
+const torn_name = "run.torn"
+
 // This empty file is made once the log has its first record. Without it, a log that had been
 // emptied would look like one whose first start was cut short.
 const marker_name = "run.begun"
@@ -69,12 +73,22 @@ fn roster_record(roster: Roster) -> Record {
 
 // A fresh run may only begin in a folder that's empty, but for what a first start has left there.
 fn check_is_unused(folder: Path) {
-  for name in io.list_names(folder) {
-    if name == marker_name { fail Damaged {} }
-    if not name.starts_with("{log_name}.") and name != "lost+found" {
+  names = io.list_names(folder)
+  if names.has(marker_name) { fail Damaged {} }
+  has_log = log_files.all(name => names.has(name))
+  for name in names {
+    if name != "lost+found" and not is_from_first_start(folder, name, has_log) {
       fail error.other("{folder} has no run in it, but isn't empty")
     }
   }
+}
+
+// The log makes both of its files before it writes anything. Once both are there, reading it has
+// already refused any contents that aren't its own.
+fn is_from_first_start(folder: Path, name: Str, has_log: Bool) -> Bool {
+  if not log_files.has(name) and not (has_log and name == torn_name) { return false }
+  stat = io.stat_no_follow("{folder}/{name}") else return false
+  stat.kind is :file and (has_log or stat.size == 0)
 }
 
 fn read_log(folder: Path, roster: Roster) -> Reader {

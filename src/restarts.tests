@@ -426,8 +426,7 @@ test "a fresh run begins where a first start's first record was cut short, even 
 }
 
 fn rename_in_folder(from: Str, to: Str) {
-  write_file("runs/soak/{to}", read_file_bytes("runs/soak/{from}") else panic("it's there"))
-  remove_file("runs/soak/{from}")
+  scenarios.main_host().run_function(() => io.rename("runs/soak/{from}", "runs/soak/{to}"))
 }
 
 test "a fresh run doesn't begin on an archived one, which opens once it's put back" {
