@@ -150,7 +150,8 @@ test "a full notice writes only if it ends an abort, and isn't answered if that 
     since = checkpoint()
     set_disk_fault(fault)
     expect send("power", "suspending power 2 2") == ""
-    expect since.exit_codes() == [1] and since.was_logged("couldn't be saved")
+    expect since.exit_codes() == [1]
+    expect since.was_logged("couldn't be saved") and not since.was_logged("history is full")
 
     set_disk_fault(:ok)
     runtime.simulate_memory_shortage(false)
@@ -161,6 +162,23 @@ test "a full notice writes only if it ends an abort, and isn't answered if that 
     before = files()
     expect send("power", "suspending power 2 2") == "full power 2\n"
     expect files() == before
+  })
+}
+
+test "the first full after each start is logged, and no later one" {
+  with_data(() => {
+    abort_and_run_short()
+    for _ in 0..2 {
+      since = checkpoint()
+      runtime.simulate_memory_shortage(true)
+      for _ in 0..4 {
+        expect send("power", "suspending power 2 2") == "full power 2\n"
+      }
+
+      expect since.log_lines() == ["warn: history is full cycle=2"]
+      runtime.simulate_memory_shortage(false)
+      restart(:sigterm)
+    }
   })
 }
 

@@ -1,6 +1,7 @@
 #!/usr/bin/env python3
 """Runs the built server on real sockets, with the largest roster and then with little memory."""
 import subprocess
+import tempfile
 
 from harness import PORT, QUERY_PORT, accept, ask, command, connect, receive, report, server
 
@@ -94,6 +95,25 @@ def full_of_cancels():
         assert ask(engineer, "history kind=abort").startswith(f"cycle={last} abort=unknown sources= ")
 
 
+def full_is_logged():
+    """The line follows an abort's for every cycle."""
+    lid = connect(PORT)
+    with tempfile.TemporaryFile("w+") as log:
+        with server(["lid"], log, STET_MEMORY="16M"):
+            for cycle in range(1, 1_000_000):
+                if not report(lid, "suspending", "lid", cycle).startswith("ok "):
+                    break
+                accept(lid, "pending", "lid")
+                assert receive(lid) == f"verdict lid cycle={cycle} abort=lid\n"
+
+            for _ in range(3):
+                assert report(lid, "suspending", "lid", cycle).startswith("full lid ")
+
+        log.seek(0)
+        lines = [line for line in log if "history is full" in line]
+        assert len(lines) == 1 and lines[0].endswith(f" cycle={cycle}\n"), lines
+
+
 def port_in_use():
     with server(["lid"]):
         second = subprocess.run(command(["lid"]), capture_output=True, timeout=10)
@@ -105,4 +125,5 @@ largest_roster()
 full_history()
 full_during_abort()
 full_of_cancels()
+full_is_logged()
 port_in_use()
