@@ -336,6 +336,7 @@ type Protocol {
   rules: Model = Model {},
   addresses: List<Text> = ["power", "lid", "timer"],
   log: List<Text> = [],
+  has_been_full: Bool = false,  // since the last start
 }
 
 fn datagram_for(message: Message) -> Text {
@@ -400,7 +401,12 @@ fn Protocol.receive(
     return [(sender, "ignored {subject} last={last}{repeated}\n")]
   }
 
-  if is_full { return [(sender, "full {subject}\n")] }
+  if is_full {
+    if not @has_been_full { @log.push("warn: history is full cycle={next}") }
+    @has_been_full = true
+    return [(sender, "full {subject}\n")]
+  }
+
   if not was_accepted { return [(sender, "early {subject} {@position()}\n")] }
 
   @addresses[message.source] = sender
@@ -499,13 +505,14 @@ fn with_kept_run(scenario: fn(edit Protocol)) {
   })
 }
 
-fn Protocol.restart(self, loses_power: Bool, retiring: [Source] = []) {
+fn Protocol.restart(edit self, loses_power: Bool, retiring: [Source] = []) {
   history = send("engineer", "history")
   if loses_power { power_loss() }
   on_board = @rules.priority.filter(source => not @rules.retired[source])
   var options = run_options + ["--priority", names(on_board)]
   if not retiring.is_empty() { options += ["--retire", names(retiring)] }
   start(options)
+  @has_been_full = false
   expect send("engineer", "history") == history
   expect ask("status") == [@status()]
 }
