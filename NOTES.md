@@ -46,6 +46,7 @@ None.
 - An `early` or `full` notice doesn't use up its sequence number, or change where verdicts go.
 - The log names only the first source of an abort, or `unknown` if it has none. Lines that aren't read
   in time are dropped.
+- `history is full` is logged once for each start, even if there's room again and it runs out again.
 - A query with an unknown or repeated filter is an error.
 - With `--data`, an abort or an unknown wake is logged only once it's saved. A crash just then can cost
   it its log line and its `verdict` datagrams, since a restart repeats neither.

@@ -59,7 +59,7 @@ These go to the query port.
 
 `history` takes any of the filters `kind=wake`, `kind=unknown` or `kind=abort`, `source=NAME` and `before=N`, as in `history kind=abort source=lid`. A cycle's `sources` are all that were pending at its resume, or that latched during its entry, and `source=` matches any of them. `kind=unknown` is for wakes, so an `abort=unknown` is found by `kind=abort`. Follow `more before=N` even after an empty page.
 
-The whole history is kept in memory, with or without `--data`. Each 100 MB holds about 300,000 cycles, and `STET_MEMORY=2G` sets the limit.
+The whole history is kept in memory, with or without `--data`. Each 100 MB holds about 300,000 cycles, and `STET_MEMORY=2G` sets the limit. Once it's reached, recording stops. The first `full` after each start logs `warn: history is full cycle=N` to standard error, where N is the cycle that was refused. Later ones log nothing, and `status` doesn't show it.
 
 ## Keeping the run
 With `--data DIR`, each accepted message is synced to disk before it's answered, so the disk sets the pace. So is the end of an abort by a notice that gets `full`. After SIGTERM, a kill or a power cut, a start on the same DIR has the same history, cycle, phase, pending sources, sequence numbers and addresses by the time it prints `ready`. A cycle that was under way goes on, and no verdict is sent or logged again. A message that wasn't answered was kept whole or not at all, so send it again. Without the option, the server writes no files.
@@ -135,4 +135,4 @@ The proofs are about calls that return, so they don't show that the process has 
 
 That each source in a reply has a name is checked at run time. Only a bug could fail that check, and it would stop the server.
 
-The tests compare the rules, and the whole server's datagrams and log, with a plain model, and each abort's blame with what a simulated host really did. They also run several controllers at once on a simulated network that loses, repeats and delays datagrams, and run the built server with the largest roster and until its memory is full. With `--data`, they compare the server with the model through power cuts, changes of priority and retirements, inject crashes and disk faults from the first start on, kill the built server as it works, and restart it on a full run, on 300,000 cycles, and with 128 controllers on the board and 128 retired.
+The tests compare the rules, and the whole server's datagrams and log, with a plain model as memory runs short and comes back, and each abort's blame with what a simulated host really did. They also run several controllers at once on a simulated network that loses, repeats and delays datagrams, and run the built server with the largest roster and until its memory is full. With `--data`, they compare the server with the model through power cuts, changes of priority and retirements, inject crashes and disk faults from the first start on, kill the built server as it works, and restart it on a full run, on 300,000 cycles, and with 128 controllers on the board and 128 retired.

@@ -26,6 +26,7 @@ pub type Owner {
   arbiter: Arbiter = Arbiter.new(),
   // where each controller's last accepted message came from
   addresses: Map<Source, Address> = Map(),
+  has_been_full: Bool = false,  // since this start
 }
   // Only a controller that has had a message accepted has an address. A retired one keeps its own.
   claim every source: Source { @addresses.has(source) == has_heard_from(@arbiter, source) }
@@ -127,6 +128,7 @@ fn Owner.handle(
 
   last = @arbiter.last_accepted.get(message.source)
   phase = @arbiter.board.phase
+  had_been_full = @has_been_full
   undecided = @arbiter.board.history.size + 1
   datagrams = @receive(sender, message)
   was_accepted = @arbiter.last_accepted.get(message.source) != last
@@ -141,6 +143,10 @@ fn Owner.handle(
   }
 
   if @arbiter.board.recorded(undecided) is some(cycle) { @log(cycle) }
+  if @has_been_full and not had_been_full {
+    logging.log(:warn, "history is full", numbers: [("cycle", undecided)])
+  }
+
   datagrams
 }
 
@@ -282,6 +288,7 @@ fn Owner.receive(edit self, sender: Address, message: Message) -> List<Datagram>
 
   has_room = config.has_memory_for_growth(@arbiter.board.history.size * growth_bytes_per_cycle)
   decided = @arbiter.receive(message, Clock.now(), has_room) catch rejection {
+    if rejection is :history_full { @has_been_full = true }
     text = replies.rejected(@roster, @arbiter.board, message, rejection)
     return [Datagram { to: sender, text }]
   }
