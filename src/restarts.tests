@@ -265,9 +265,9 @@ test "a new order applies to what's pending, and leaves decided cycles as they w
 }
 
 // Returns what a start printed on standard error, once it has been refused with that code.
-fn refusal(priority: Str, retire: Str? = none, exit_code: Int) -> Text {
+fn refusal(priority: Str, retire: Str? = none, exit_code: Int, more: [Text] = []) -> Text {
   before = files()
-  result = run_command(shlex.join(options(priority, retire)))
+  result = run_command(shlex.join(options(priority, retire) + more))
   expect result.exit_code == exit_code and result.stdout == ""
   expect files() == before
   result.stderr
@@ -656,6 +656,30 @@ test "a bad --retire stops the server from starting, and says why" {
   )
   scenarios.run(main.main, autostart: false, () => {
     expect refusal(priority, retire, exit_code: 2).contains(reason)
+  })
+}
+
+test "an option that's given twice is named, and the start changes nothing" {
+  (option, value) = each(
+    ("--retire", "keypad"),
+    ("--retire", "radio"),
+    ("--data", "other"),
+    ("--data", "runs/soak"),
+    ("--priority", without_radio),
+    ("--port", "8092"),
+    ("--query-port", "8091"),
+  )
+  again = "{option}{each(" ", "=")}{value}".words().map(word => Text(word))
+  with_data(() => {
+    accept("radio", "pending radio 1")
+    accept("keypad", "pending keypad 1")
+    send_sigterm()
+    priority = if value == "keypad" { "power,lid,radio,timer" } else { without_radio }
+    reason = refusal(priority, retire: "radio", exit_code: 2, more: again)
+    expect reason.contains("{option} was given twice")
+    expect not scenarios.main_host().edit_disk(disk => disk.is_folder("other"))
+    start(options(five_controllers))
+    expect ask("status") == ["cycle=1 phase=awake pending=keypad,radio"]
   })
 }
 
