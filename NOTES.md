@@ -29,6 +29,7 @@ None.
 13. Retiring one controller doesn't change whether any other is pending, or where its verdicts go.
 14. A fresh run never begins in a folder that holds anything the server didn't put there, other than
     `lost+found`.
+15. A start either uses every option that it was given, or is refused and leaves the run as it was.
 
 ## Other rules
 - The plain text format in README.md is the team's own format that SPEC.md speaks of.

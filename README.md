@@ -5,7 +5,7 @@ A UDP server that says why a simulated board woke. Controllers send it their pen
     stet build
     tmp/main --priority power,lid,keypad,radio,timer --port 7400 --query-port 7401 --data soak
 
-`--priority` lists the controllers, highest priority first, and each is one source. There can be 128, with names of up to 32 letters, digits, `-` or `_`, other than `unknown`. The server prints `ready`, logs aborts and unknown wakes to standard error, and stops on SIGTERM. It listens only on 127.0.0.1, and doesn't check who sent a datagram. `--data` is optional, and [keeps the run on disk](#keeping-the-run). With it, `--retire` [takes controllers out of the run](#retiring-a-controller).
+`--priority` lists the controllers, highest priority first, and each is one source. There can be 128, with names of up to 32 letters, digits, `-` or `_`, other than `unknown`. The server prints `ready`, logs aborts and unknown wakes to standard error, and stops on SIGTERM. It listens only on 127.0.0.1, and doesn't check who sent a datagram. `--data` is optional, and [keeps the run on disk](#keeping-the-run). With it, `--retire` [takes controllers out of the run](#retiring-a-controller). If an option is given twice, even with the same value, the server names it and exits with 2.
 
 To try it, in bash:
 

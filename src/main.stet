@@ -29,7 +29,7 @@ pub fn main() -> u8 { run(min_log_growth: 4 << 20) }
 
 // Tests pass less, to have the log compacted often.
 pub fn run(min_log_growth: Int) -> u8 {
-  options = cli.read<Options>("wake-arbiter") catch e { return cli.report(e) }
+  options = cli.read<Options>("wake-arbiter", reject_repeats: true) catch e { return cli.report(e) }
   if options.retire is not none and options.data is none {
     return cli.report(cli.invalid("wake-arbiter", "--retire needs --data"))
   }
