@@ -286,6 +286,18 @@ test "a controller that has been heard from can't be left out" {
   })
 }
 
+test "a refused start names every controller that's left out, in full" {
+  count = each(30, 31, 128)
+  names = List.filled_by(count, at => at.zero_pad(32))
+  with_data(() => {
+    start(options(names.join(",")))
+    for name in names { accept("power", "clear {name} 1") }
+
+    send_sigterm()
+    expect refusal("power", exit_code: 2).contains(names.join(","))
+  })
+}
+
 test "a message that can't be saved isn't answered, announced or logged, and the server exits" {
   fault = each(DiskFault.full, DiskFault.error)
   with_data(() => {

@@ -50,6 +50,14 @@ def one_too_many(folder):
         assert report(connect(PORT), "clear", SECOND[0]) == "error unknown-controller\n"
 
 
+def all_left_out(folder):
+    """Each controller on the board is named, and none of those that are retired."""
+    refused = subprocess.run(command(["power"], folder), capture_output=True, text=True, timeout=10)
+    assert (refused.returncode, refused.stdout) == (2, ""), refused
+    assert [name for name in NAMES if name in refused.stderr] == SECOND, refused
+
+
 with quick_folder() as folder:
     swaps_during_aborts(folder)
+    all_left_out(folder)
     one_too_many(folder)
