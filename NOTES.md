@@ -53,8 +53,6 @@ None.
   it its log line and its `verdict` datagrams, since a restart repeats neither.
 - Files that look just like what a first start leaves when it crashes are taken for the server's own.
   Those are an empty `run.0` or `run.1`, or both with no whole record, and then perhaps `run.torn`.
-- A start that leaves out several controllers that have been heard from, and aren't retired, names them
-  all.
 - Retiring a controller leaves the history as it was, even an abort that's still under way, and
   `history source=NAME` still finds its cycles.
 - A retired controller keeps its sequence number and its address for when it's brought back.

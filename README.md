@@ -66,7 +66,7 @@ With `--data DIR`, each accepted message is synced to disk before it's answered,
 
 **To begin a fresh run,** name a folder that's missing or empty. It may have `lost+found`, and whatever a first start left when it crashed. Anything else gets the start refused, such as `run.sh` or a compressed run's `run.0.gz`, though a run that's already there may have other files beside it. To reuse the name, stop the server and move or remove the whole folder. The host then counts from cycle 1.
 
-**`--priority` may change** between starts. Names may be added or reordered, and the new order applies to `status` and every later resume. Decided cycles read as before. A name may be left out only if it has never had a datagram accepted in this run, or if it's retired. Otherwise the server names it and exits with 2.
+**`--priority` may change** between starts. Names may be added or reordered, and the new order applies to `status` and every later resume. Decided cycles read as before. A name may be left out only if it has never had a datagram accepted in this run, or if it's retired. Otherwise the server names every such controller in full, and exits with 2.
 
 **A cycle takes about 65 bytes of disk,** and one more for each source, so 300,000 take about 20 MB, and are ready in under a second. Recent messages take more until they're compacted, so the folder can reach twice that size, or 4 MB more if that's larger. A compaction and a start each make a copy, so allow 300 bytes a cycle, four more for each source, and 10 MB. Answers wait during a compaction, for about 0.1 s at 300,000 cycles.
 

@@ -1,4 +1,5 @@
 // Reads a run's records for a roster, which may not be the one that they were saved with.
+import system
 import ./board { Cycle, Source, Verdict }
 import ./roster { Roster, max_retired }
 import ./saved { Damaged, Fact, Record, Run }
@@ -32,7 +33,10 @@ pub type LeftOut = not_retired(List<Text>) | too_many_retired(Size)
 pub LeftOut is Shown {
   fn text(self) -> LogLine {
     match self {
-      :not_retired(names) => "--priority has to name each controller that this run has heard from and hasn't retired, but lacks {names.join(",")}"
+      :not_retired(names) => {
+        list = system.unquoted_line(names.join(","))  // Plain text would be cut at 1,000 bytes.
+        "--priority has to name each controller that this run has heard from and hasn't retired, but lacks {list}"
+      }
       :too_many_retired(count) =>
         "--retire would leave {count} controllers retired, and only {max_retired} can be"
     }
