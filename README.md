@@ -108,7 +108,7 @@ One task, the *owner*, holds the run and takes each controller's message in turn
 - The history has every verdict, once and in order, and a cycle's verdict and times never change.
 
 That a run survives a restart is only tested as a whole. These steps of it are proved:
-- While the owner has a `--data` folder, an accepted message gets no answer, verdict or log line until its changes have been saved. Stet's write-ahead log does the syncing. A `full` that ends an abort waits likewise, and saves just the phase and the pending sources. Any other message that isn't accepted saves nothing.
+- While the owner has a `--data` folder, an accepted message gets no answer, verdict or log line until its changes have been saved. Stet's write-ahead log does the syncing. A `full` that ends an abort isn't answered until the phase and the pending sources have been saved, and it saves nothing else. Any other message that isn't accepted saves nothing.
 - An accepted message's changes are complete. Added to a run that was up to date, they give exactly the board and history that the message left, and change that controller's number and address and no other's.
 - The owner starts with exactly the history, phase, pending sources, sequence numbers and addresses that it's handed, and the rules above hold from there.
 - When a saved record is converted to a new `--priority`, it names the same controllers in the same order, and nothing else in it changes.
@@ -131,7 +131,7 @@ These are proved of reading what's sent, and of searching the history:
 - A search returns just the cycles that match, newest first and at most ten to a page, and following `more before=N` skips none and repeats none. Reading its filters, wording its page and ending one that wouldn't fit in a datagram are only tested.
 - Parsing a datagram, deciding a verdict and searching the history can't panic.
 
-The proofs are about calls that return, so they don't show that the process has the memory to finish one. Whether the memory check leaves enough is only tested. So are the sockets, the mailbox and the owner's loop, which carry each datagram in and out, the rest of each answer's words, `status`, logging and the exit codes. The network may still lose a verdict.
+The proofs are about calls that return, so they don't show that the process has the memory to finish one. Whether the memory check leaves enough is only tested. So are the sockets, the mailbox and the owner's loop, which carry each datagram in and out, the rest of each answer's words, `status`, logging, including `history is full`, and the exit codes. The network may still lose a verdict.
 
 That each source in a reply has a name is checked at run time. Only a bug could fail that check, and it would stop the server.
 
