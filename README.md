@@ -5,7 +5,7 @@ A UDP server that says why a simulated board woke. Controllers send it their pen
     stet build
     tmp/main --priority power,lid,keypad,radio,timer --port 7400 --query-port 7401 --data soak
 
-`--priority` lists the controllers, highest priority first, and each is one source. There can be 128, with names of up to 32 letters, digits, `-` or `_`, other than `unknown`. The server prints `ready`, logs aborts and unknown wakes to standard error, and stops on SIGTERM. It listens only on 127.0.0.1, and doesn't check who sent a datagram. `--data` is optional, and [keeps the run on disk](#keeping-the-run). With it, `--retire` [takes controllers out of the run](#retiring-a-controller). If an option is given twice, even with the same value, the server names it and exits with 2.
+`--priority` lists the controllers, highest priority first, and each is one source. There can be 128, with names of up to 32 letters, digits, `-` or `_`, other than `unknown`. The server prints `ready`, logs aborts and unknown wakes to standard error, and stops on SIGTERM, with exit code 0. The code is 2 for a bad option, and 1 for any other failure. It listens only on 127.0.0.1, and doesn't check who sent a datagram. `--data` is optional, and [keeps the run on disk](#keeping-the-run). With it, `--retire` [takes controllers out of the run](#retiring-a-controller). If an option is given twice, even with the same value, the server names it and exits with 2.
 
 To try it, in bash:
 
@@ -94,6 +94,12 @@ Its source isn't pending. It has the sequence number and address that it had bef
 **The server says why and exits with 2** if `--retire` comes without `--data`, is empty, repeats a name, has one that no controller could have, or shares one with `--priority`. So does a start that would leave more than 128 controllers retired. A start that's refused retires nobody and brings nobody back. The one exception is a disk that fails to save the change and then won't let it be removed either, so after a disk error, start again with the lists that you want.
 
 A build from before `--retire` may refuse a run in which a controller has been retired, as damaged. It leaves the run as it is.
+
+## Limits
+- A host that counts from cycle 1 again on a kept run gets the old verdicts with `ok`, and those cycles aren't recorded. Give it a fresh run, or have it go on from the cycle that `status` shows.
+- After sequence number 2^64 - 1, a controller can't be heard again in that run, even if it's retired and brought back.
+- The log can lack a line, so engineers should count from `history`. Lines are dropped if standard error isn't read in time, and a crash can come between saving a cycle and logging it.
+- `--data soak/.` is refused as an invalid path. `soak` and `soak/` work.
 
 ## What's proved
 One task, the *owner*, holds the run and takes each controller's message in turn. These are proved of every message, from when the owner takes it until it has worded the datagrams to send (`Owner.receive` in src/owner.stet):
