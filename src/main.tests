@@ -1,36 +1,22 @@
 // These tests run the real main on a simulated network and clock.
 import runtime
 import time
-import server/scenarios {
-  power_loss, start, wait, checkpoint, run_command, send_sigterm, udp_connect_to, write_bytes,
-}
+import server/scenarios { power_loss, start, wait, checkpoint, send_sigterm, write_bytes }
 import ./arbiter { Message }
 import ./board { Source }
 import ./clients { accept, ask, receive, send }
 import ./model { Controller, Model, Move }
+import ./scenes {
+  connect_controller, in_memory, on_disk, ports, port, refusal, three_controllers, with_machine,
+  with_server, without_radio,
+}
 
 with scenarios
 
 const controllers = ["power", "lid", "timer"]
-const five_controllers = "power,lid,keypad,radio,timer"
-
-// Each controller gets a socket of its own name, and so does "engineer".
-fn with_roster(priority: Str, scenario: fn()) {
-  scenarios.run(
-    main,
-    settings: ["--priority", priority, "--port", "8090", "--query-port", "8091"],
-    () => {
-      for name in priority.split(',') { udp_connect_to(name, 8090) }
-      udp_connect_to("engineer", 8091)
-      scenario()
-    },
-  )
-}
-
-fn with_server(scenario: fn()) { with_roster(controllers.join(","), scenario) }
 
 test "each controller that has been heard from is told the wake reason, once" {
-  with_server(() => {
+  with_server(in_memory(three_controllers), () => {
     accept("timer", "clear timer 1")
     accept("power", "suspending power 1 1")
     accept("power", "suspended power 2 1")
@@ -47,7 +33,7 @@ test "each controller that has been heard from is told the wake reason, once" {
 }
 
 test "a latch during entry aborts the suspend at once, and is logged" {
-  with_server(() => {
+  with_server(in_memory(three_controllers), () => {
     since = checkpoint()
     accept("power", "suspending power 1 1")
     accept("lid", "pending lid 1")
@@ -61,7 +47,7 @@ test "a latch during entry aborts the suspend at once, and is logged" {
 }
 
 test "a late copy of a report doesn't explain a later wake, which is logged as unknown" {
-  with_server(() => {
+  with_server(in_memory(three_controllers), () => {
     since = checkpoint()
     accept("lid", "pending lid 1")
     accept("lid", "clear lid 2")
@@ -74,7 +60,7 @@ test "a late copy of a report doesn't explain a later wake, which is logged as u
 }
 
 test "a notice that overtook another is refused, and counts when it's sent again" {
-  with_server(() => {
+  with_server(in_memory(three_controllers), () => {
     accept("power", "suspending power 1 1")
     expect send("power", "resumed power 3 1") == "early power 3 cycle=1 phase=entering\n"
     accept("power", "suspended power 2 1")
@@ -83,8 +69,8 @@ test "a notice that overtook another is refused, and counts when it's sent again
 }
 
 test "verdicts follow a controller to a new address, but not a stale datagram" {
-  with_server(() => {
-    for socket in ["moved", "replayer"] { udp_connect_to(socket, 8090) }
+  with_server(in_memory(three_controllers), () => {
+    for socket in ["moved", "replayer"] { connect_controller(socket) }
 
     accept("lid", "clear lid 1")
     accept("moved", "clear lid 2")
@@ -99,7 +85,7 @@ test "verdicts follow a controller to a new address, but not a stale datagram" {
 }
 
 test "each controller's duplicated and reordered reports are ignored" {
-  with_server(() => {
+  with_server(in_memory(three_controllers), () => {
     expect send("lid", "pending lid 5\n") == "ok lid 5\n"
     expect send("lid", "pending lid 5") == "ignored lid 5 last=5\n"
     expect send("lid", "pending lid 4") == "ignored lid 4 last=5\n"
@@ -109,9 +95,9 @@ test "each controller's duplicated and reordered reports are ignored" {
 }
 
 test "a controller that restarts alone gets back in step, and is told verdicts again" {
-  with_server(() => {
+  with_server(in_memory(three_controllers), () => {
     accept("lid", "pending lid 41")
-    udp_connect_to("restarted", 8090)
+    connect_controller("restarted")
     expect send("restarted", "clear lid 1") == "ignored lid 1 last=41\n"
     accept("restarted", "clear lid 42")
     accept("power", "suspending power 1 1")
@@ -121,7 +107,7 @@ test "a controller that restarts alone gets back in step, and is told verdicts a
 }
 
 test "an engineer can follow the board, and search its history" {
-  with_server(() => {
+  with_server(in_memory(three_controllers), () => {
     expect ask("history") == ["end"]
     accept("power", "suspending power 1 1")
     accept("timer", "pending timer 1")
@@ -145,7 +131,7 @@ test "an engineer can follow the board, and search its history" {
 }
 
 test "a host that gives up on entry gets an abort with no source, and a later latch is pending" {
-  with_roster(five_controllers, () => {
+  with_server(in_memory(), () => {
     since = checkpoint()
     accept("power", "suspending power 1 1")
     expect send("power", "cancelled power 2 1") == "ok power 2 cycle=1 abort=unknown\n"
@@ -165,7 +151,7 @@ test "a host that gives up on entry gets an abort with no source, and a later la
 }
 
 test "a source that was pending before a cancelled entry can wake the next cycle" {
-  with_roster(five_controllers, () => {
+  with_server(in_memory(), () => {
     accept("lid", "pending lid 1")
     accept("power", "suspending power 1 1")
     accept("power", "cancelled power 2 1")
@@ -182,7 +168,7 @@ test "a source that was pending before a cancelled entry can wake the next cycle
 }
 
 test "a cancel after a latch ends the entry, and the abort stands" {
-  with_roster(five_controllers, () => {
+  with_server(in_memory(), () => {
     accept("power", "suspending power 1 1")
     accept("radio", "pending radio 1")
     for name in ["power", "radio"] {
@@ -198,7 +184,7 @@ test "a cancel after a latch ends the entry, and the abort stands" {
 }
 
 test "a cancel of a cycle that's asleep or over has passed" {
-  with_roster(five_controllers, () => {
+  with_server(in_memory(), () => {
     accept("power", "suspending power 1 1")
     accept("power", "suspended power 2 1")
     expect send("lid", "cancelled lid 1 1") == "ok lid 1\n"
@@ -210,7 +196,7 @@ test "a cancel of a cycle that's asleep or over has passed" {
 }
 
 test "a cancel that's early, stale or malformed changes nothing" {
-  with_roster(five_controllers, () => {
+  with_server(in_memory(), () => {
     expect send("power", "cancelled power 1 1") == "early power 1 cycle=1 phase=awake\n"
     expect send("power", "suspending power 1 1") == "ok power 1\n"
     for text in ["cancelled power 2 2", "resumed power 2 1"] {
@@ -225,7 +211,7 @@ test "a cancel that's early, stale or malformed changes nothing" {
 }
 
 test "later notices about a cancelled cycle get its verdict, and leave the next one alone" {
-  with_roster(five_controllers, () => {
+  with_server(in_memory(), () => {
     accept("power", "suspending power 1 1")
     accept("power", "cancelled power 2 1")
     expect receive("power") == "verdict power cycle=1 abort=unknown\n"
@@ -239,7 +225,7 @@ test "later notices about a cancelled cycle get its verdict, and leave the next 
 }
 
 test "a notice that gets full still ends the abort before it, and later reports are pending" {
-  with_roster(five_controllers, () => {
+  with_server(in_memory(), () => {
     accept("power", "suspending power 1 1")
     accept("lid", "pending lid 1")
     for name in ["power", "lid"] { expect receive(name) == "verdict {name} cycle=1 abort=lid\n" }
@@ -257,7 +243,7 @@ test "a notice that gets full still ends the abort before it, and later reports 
 
 test "a notice that's ignored or early doesn't end an abort, however short memory is" {
   is_short = each(false, true)
-  with_roster(five_controllers, () => {
+  with_server(in_memory(), () => {
     accept("power", "suspending power 5 1")
     accept("lid", "pending lid 1")
     expect receive("power") == "verdict power cycle=1 abort=lid\n"
@@ -274,7 +260,7 @@ fn time_in(field: Str, key: Str) -> Moment {
 }
 
 test "the history says when a cycle began and ended" {
-  with_server(() => {
+  with_server(in_memory(three_controllers), () => {
     start = Moment.from_ms(checkpoint().at)
     accept("power", "suspending power 1 1")
     accept("power", "suspended power 2 1")
@@ -288,7 +274,7 @@ test "the history says when a cycle began and ended" {
 }
 
 test "a bad request gets an error, and any other datagram gets no reply" {
-  with_server(() => {
+  with_server(in_memory(three_controllers), () => {
     expect send("lid", "pending lid one") == "error malformed\n"
     expect send("lid", "pending radio 1") == "error unknown-controller\n"
     expect send("lid", "error malformed\n") == ""
@@ -308,7 +294,7 @@ test "a request with a byte that isn't UTF-8 still gets its error" {
     ("engineer", "history source=l", "d", "error unknown-controller\n"),
     ("engineer", "history", "", ""),
   )
-  with_server(() => {
+  with_server(in_memory(three_controllers), () => {
     datagram = concat([start, [0xe9], end])
     expect write_bytes(socket, datagram, 100ms).bytes().utf8_lossy() == answer
     expect ask("status") == ["cycle=1 phase=awake pending="]
@@ -316,14 +302,13 @@ test "a request with a byte that isn't UTF-8 still gets its error" {
 }
 
 test "a bad priority list stops the server from starting" {
-  scenarios.run(main, autostart: false, () => {
-    result = run_command("--priority lid,lid --port 8090 --query-port 8091")
-    expect result.exit_code == 2 and result.stderr.contains("twice")
+  with_machine(() => {
+    expect refusal(in_memory("lid,lid"), exit_code: 2).contains("twice")
   })
 }
 
 test "a shutdown is prompt and clean" {
-  with_server(() => {
+  with_server(in_memory(three_controllers), () => {
     expect send("lid", "pending lid 1") == "ok lid 1\n"
     since = checkpoint()
     send_sigterm()
@@ -461,7 +446,7 @@ fn Protocol.compare(edit self, moves: [(Controller, Move)]) {
 type Rounds = List<[(Controller, Move); 8]> where it.size <= 8
 
 test "every datagram, query and log line agrees with a plain model" (rounds: Rounds) {
-  with_server(() => {
+  with_server(in_memory(three_controllers), () => {
     since = checkpoint()
     var protocol = Protocol {}
     for name in controllers { accept(name, "clear {name} 10") }
@@ -485,19 +470,11 @@ const orderings: [[Source; 3]; 6] = [
   [2, 1, 0],
 ]
 
-const run_options: List<Text> = ["--port", "8090", "--query-port", "8091", "--data", "data"]
-
 // Runs the scenario once the server has a new folder, and has heard from each controller.
 fn with_kept_run(scenario: fn(edit Protocol)) {
-  min_log_growth = each(1, 1 << 20)
-  scenarios.run(() => run(min_log_growth), autostart: false, () => {
-    start(run_options + ["--priority", controllers.join(",")])
-    for name in controllers {
-      udp_connect_to(name, 8090)
-      accept(name, "clear {name} 10")
-    }
+  with_server(on_disk(three_controllers), min_log_growth: each(1, 1 << 20), () => {
+    for name in controllers { accept(name, "clear {name} 10") }
 
-    udp_connect_to("engineer", 8091)
     since = checkpoint()
     var protocol = Protocol {}
     scenario(edit protocol)
@@ -509,9 +486,8 @@ fn Protocol.restart(edit self, loses_power: Bool, retiring: [Source] = []) {
   history = send("engineer", "history")
   if loses_power { power_loss() }
   on_board = @rules.priority.filter(source => not @rules.retired[source])
-  var options = run_options + ["--priority", names(on_board)]
-  if not retiring.is_empty() { options += ["--retire", names(retiring)] }
-  start(options)
+  retire = if retiring.is_empty() { none } else { some(names(retiring)) }
+  start(on_disk(names(on_board), retire))
   @has_been_full = false
   expect send("engineer", "history") == history
   expect ask("status") == [@status()]
@@ -556,7 +532,7 @@ test "a run agrees with the model as controllers are retired and brought back" (
 }
 
 test "an engineer can page through a long history" {
-  with_server(() => {
+  with_server(in_memory(three_controllers), () => {
     // Each attempt is aborted, and the host goes straight on to the next.
     for cycle in 1..=11 {
       for text in ["suspending lid {2 * cycle} {cycle}", "pending lid {2 * cycle + 1}"] {
@@ -571,7 +547,7 @@ test "an engineer can page through a long history" {
 }
 
 test "each port ignores what's meant for the other" {
-  with_server(() => {
+  with_server(in_memory(three_controllers), () => {
     expect send("engineer", "pending lid 1") == ""
     expect send("lid", "status") == ""
     expect ask("status") == ["cycle=1 phase=awake pending="]
@@ -581,15 +557,12 @@ test "each port ignores what's meant for the other" {
 
 test "a bad option stops the server from starting, and says why" {
   (options, reason) = each(
-    ("--priority lid,unknown --port 8090 --query-port 8091", "can't be a controller's name"),
-    ("--priority lid --port 8090 --query-port 8090", "have to differ"),
-    ("--port 8090 --query-port 8091", "--priority"),
-    ("--priority power,lid,keypad,timer --retire radio --port 8090 --query-port 8091", "--data"),
+    (in_memory("lid,unknown"), "can't be a controller's name"),
+    (ports(port, port) + ["--priority", "lid"], "have to differ"),
+    (ports(), "--priority"),
+    (in_memory(without_radio) + ["--retire", "radio"], "--data"),
   )
-  scenarios.run(main, autostart: false, () => {
-    result = run_command(options)
-    expect result.exit_code == 2 and result.stdout == "" and result.stderr.contains(reason)
-  })
+  with_machine(() => { expect refusal(options, exit_code: 2).contains(reason) })
 }
 
 // One of the host's attempts to suspend, as it happens on the board. The host leaves entry by
@@ -607,7 +580,7 @@ fn report(edit sequence: Int, verb: Str, source: Controller, cycle: Str = "") {
 test "an abort blames just the sources that latched while the host was in that entry" (
   attempts: Attempts,
 ) {
-  with_server(() => {
+  with_server(in_memory(three_controllers), () => {
     var sequence = 0, aborts = List<Text>()
     for at, attempt in attempts {
       cycle = "{at + 1}"

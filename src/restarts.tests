@@ -6,58 +6,15 @@ import tasks
 import time
 import server/scenarios {
   DiskFault, checkpoint, kill, power_loss, read_file_bytes, remove_file, run_command, send_sigterm,
-  set_disk_fault, start, udp_connect_to, wait, write_file,
+  set_disk_fault, start, wait, write_file,
 }
 import ./clients { accept, ask, receive, send }
-import ./main
+import ./scenes {
+  Stop, connect_controller, connect_engineer, files, five_controllers, folder, halt, in_memory,
+  is_folder, on_disk, ports, refusal, restart, with_machine, with_server, without_radio,
+}
 
 with scenarios
-
-const five_controllers = "power,lid,keypad,radio,timer"
-
-fn options(priority: Str, retire: Str? = none) -> List<Text> {
-  usual: List<Text> = [
-    "--priority",
-    priority,
-    "--port",
-    "8090",
-    "--query-port",
-    "8091",
-    "--data",
-    "runs/soak",
-  ]
-  if retire is some(names) { usual + ["--retire", names] } else { usual }
-}
-
-// If main fails, the process logs that and exits with 1. A closure's failure would end the test.
-fn run_main(min_log_growth: Int) -> u8 {
-  main.run(min_log_growth) catch e { io.report(1, "error: {e}") }
-}
-
-// Each controller gets a socket of its own name, and so does "engineer".
-fn with_data(min_log_growth: Int = 1 << 20, scenario: fn()) {
-  scenarios.run(() => run_main(min_log_growth), autostart: false, () => {
-    start(options(five_controllers))
-    for name in five_controllers.split(',') { udp_connect_to(name, 8090) }
-    udp_connect_to("engineer", 8091)
-    scenario()
-  })
-}
-
-type Stop = kill | power_loss | sigterm
-
-fn halt(stop: Stop) {
-  match stop {
-    :kill => kill()
-    :power_loss => power_loss()
-    :sigterm => send_sigterm()
-  }
-}
-
-fn restart(stop: Stop) {
-  halt(stop)
-  start([])
-}
 
 fn wake_by_lid() {
   accept("power", "suspending power 1 1")
@@ -71,7 +28,7 @@ fn wake_by_lid() {
 }
 
 test "a restart has the same history and sequence numbers, and goes on to the next cycle" {
-  with_data(() => {
+  with_server(on_disk(), () => {
     wake_by_lid()
     history = send("engineer", "history")
     restart(each(Stop.all))
@@ -86,7 +43,7 @@ test "a restart has the same history and sequence numbers, and goes on to the ne
 
 test "an entry and its abort go on through restarts, which send and log nothing" {
   stop = each(Stop.all)
-  with_data(() => {
+  with_server(on_disk(), () => {
     accept("keypad", "clear keypad 1")
     accept("power", "suspending power 1 1")
     first_stop = Moment.from_ms(checkpoint().at)
@@ -124,7 +81,7 @@ fn abort_and_run_short() {
 
 test "an abort that a full notice ended stays ended, and the notice's number and address don't count" {
   stop = each(Stop.all)
-  with_data(() => {
+  with_server(on_disk(), () => {
     abort_and_run_short()
     expect send("keypad", "suspending power 2 2") == "full power 2\n"
     halt(stop)
@@ -145,7 +102,7 @@ test "an abort that a full notice ended stays ended, and the notice's number and
 
 test "a full notice writes only if it ends an abort, and isn't answered if that can't be saved" {
   fault = each(DiskFault.full, DiskFault.error)
-  with_data(() => {
+  with_server(on_disk(), () => {
     abort_and_run_short()
     since = checkpoint()
     set_disk_fault(fault)
@@ -166,7 +123,7 @@ test "a full notice writes only if it ends an abort, and isn't answered if that 
 }
 
 test "the first full after each start is logged, and no later one" {
-  with_data(() => {
+  with_server(on_disk(), () => {
     abort_and_run_short()
     for _ in 0..2 {
       since = checkpoint()
@@ -183,30 +140,27 @@ test "the first full after each start is logged, and no later one" {
 }
 
 test "an early notice isn't kept, and a second server can't have the folder" {
-  with_data(() => {
+  with_server(on_disk(), () => {
     expect send("power", "suspended power 1 1") == "early power 1 cycle=1 phase=awake\n"
     restart(:kill)
     expect send("power", "suspending power 1 1") == "ok power 1\n"
-    second =
-      run_command("--priority {five_controllers} --port 8092 --query-port 8093 --data runs/soak")
-    expect second.exit_code == 1
-      and second.stdout == ""
-      and second.stderr.contains("another server")
+    second = ports(8092, 8093) + ["--priority", five_controllers, "--data", folder]
+    expect refusal(second, exit_code: 1).contains("another server")
     expect ask("status") == ["cycle=1 phase=entering pending="]
   })
 }
 
 test "a file isn't taken for the folder" {
-  scenarios.run(main.main, autostart: false, files: [("notes", "mine")], () => {
-    result = run_command("--priority lid --port 8090 --query-port 8091 --data notes")
-    expect result.exit_code == 1 and result.stdout == "" and result.stderr.contains("notes")
+  with_machine(() => {
+    write_file("notes", "mine")
+    expect refusal(on_disk("lid", data: "notes"), exit_code: 1).contains("notes")
     expect scenarios.read_file("notes") == "mine"
   })
 }
 
 test "without --data, a restart is a fresh run, and nothing is written" {
-  with_data(() => {
-    start(options(five_controllers)[..6])
+  with_server(on_disk(), () => {
+    start(in_memory())
     before = files()
     accept("power", "suspending power 1 1")
     restart(:kill)
@@ -215,10 +169,8 @@ test "without --data, a restart is a fresh run, and nothing is written" {
   })
 }
 
-fn files() -> Map<Text, List<u8>> { scenarios.main_host().edit_disk(disk => copy disk.files) }
-
 test "queries and datagrams that aren't accepted write nothing" {
-  with_data(() => {
+  with_server(on_disk(), () => {
     wake_by_lid()
     before = files()
     for query in ["status", "history", "history kind=nap"] { expect not ask(query).is_empty() }
@@ -232,7 +184,7 @@ test "queries and datagrams that aren't accepted write nothing" {
 }
 
 test "a new order applies to what's pending, and leaves decided cycles as they were" {
-  with_data(() => {
+  with_server(on_disk(), () => {
     wake_by_lid()
     accept("power", "suspending power 4 2")
     accept("power", "suspended power 5 2")
@@ -242,14 +194,14 @@ test "a new order applies to what's pending, and leaves decided cycles as they w
     send_sigterm()
     expect since.exit_codes() == [0]
 
-    start(options("usb,timer,power,lid"))
+    start(on_disk("usb,timer,power,lid"))
     expect ask("status") == ["cycle=2 phase=asleep pending=timer,lid"]
     expect send("power", "resumed power 6 2") == "ok power 6 cycle=2 wake=timer\n"
     for name in ["power", "lid", "timer"] {
       expect receive(name) == "verdict {name} cycle=2 wake=timer\n"
     }
 
-    udp_connect_to("usb", 8090)
+    connect_controller("usb")
     expect send("usb", "pending usb 1") == "ok usb 1\n"
     expect send("radio", "pending radio 1") == "error unknown-controller\n"
     history: List<Text> = [
@@ -264,24 +216,15 @@ test "a new order applies to what's pending, and leaves decided cycles as they w
   })
 }
 
-// Returns what a start printed on standard error, once it has been refused with that code.
-fn refusal(priority: Str, retire: Str? = none, exit_code: Int, more: [Text] = []) -> Text {
-  before = files()
-  result = run_command(shlex.join(options(priority, retire) + more))
-  expect result.exit_code == exit_code and result.stdout == ""
-  expect files() == before
-  result.stderr
-}
-
 test "a controller that has been heard from can't be left out" {
-  with_data(() => {
+  with_server(on_disk(), () => {
     accept("radio", "clear radio 1")
     accept("timer", "pending timer 1")
     expect send("keypad", "resumed keypad 1 1").starts_with("early ")
     send_sigterm()
-    expect refusal("power,lid,timer", exit_code: 2).ends_with(" radio\n")
-    expect refusal("power,lid", exit_code: 2).contains("radio,timer")
-    start(options(five_controllers))
+    expect refusal(on_disk("power,lid,timer"), exit_code: 2).ends_with(" radio\n")
+    expect refusal(on_disk("power,lid"), exit_code: 2).contains("radio,timer")
+    start(on_disk())
     expect send("radio", "clear radio 1") == "ignored radio 1 last=1\n"
   })
 }
@@ -289,18 +232,18 @@ test "a controller that has been heard from can't be left out" {
 test "a refused start names every controller that's left out, in full" {
   count = each(30, 31, 128)
   names = List.filled_by(count, at => at.zero_pad(32))
-  with_data(() => {
-    start(options(names.join(",")))
+  with_server(on_disk(), () => {
+    start(on_disk(names.join(",")))
     for name in names { accept("power", "clear {name} 1") }
 
     send_sigterm()
-    expect refusal("power", exit_code: 2).contains(names.join(","))
+    expect refusal(on_disk("power"), exit_code: 2).contains(names.join(","))
   })
 }
 
 test "a message that can't be saved isn't answered, announced or logged, and the server exits" {
   fault = each(DiskFault.full, DiskFault.error)
-  with_data(() => {
+  with_server(on_disk(), () => {
     accept("lid", "clear lid 1")
     accept("power", "suspending power 1 1")
     accept("power", "suspended power 2 1")
@@ -318,8 +261,8 @@ test "a message that can't be saved isn't answered, announced or logged, and the
   })
 }
 
-const log_file = "runs/soak/run.0"
-const spare_file = "runs/soak/run.1"
+const log_file = "{folder}/run.0"
+const spare_file = "{folder}/run.1"
 
 // The log is followed by zeros, which are room for later records.
 fn written_log() -> List<u8> {
@@ -330,7 +273,7 @@ fn written_log() -> List<u8> {
 
 test "a last write that was cut short is dropped, and can be sent again" {
   kept_bytes = each(1, 10, 40)
-  with_data(() => {
+  with_server(on_disk(), () => {
     accept("power", "suspending power 1 1")
     end = written_log().size
     accept("lid", "pending lid 1")
@@ -371,26 +314,27 @@ fn damage_run(damage: Damage) {
 
 test "a damaged run is refused, and left as it is" {
   damage = each(Damage.all)
-  with_data(() => {
+  with_server(on_disk(), () => {
     wake_by_lid()
     kill()
     damage_run(damage)
-    expect refusal(five_controllers, exit_code: 1).contains("damaged")
+    expect refusal(on_disk(), exit_code: 1).contains("damaged")
   })
 }
 
 test "a fresh run doesn't begin among other files" {
-  scenarios.run(main.main, autostart: false, files: [("runs/soak/old-run.0", "")], () => {
-    expect refusal(five_controllers, exit_code: 1).contains("isn't empty")
+  with_machine(() => {
+    write_file("{folder}/old-run.0", "")
+    expect refusal(on_disk(), exit_code: 1).contains("isn't empty")
   })
 }
 
 test "a fresh run doesn't begin among files that are named like a run's" {
   names = each("run.sh", "run.log run.py", "run.2", "run.torn").words().list()
-  scenarios.run(main.main, autostart: false, () => {
-    for name in names { write_file("runs/soak/{name}", "") }
+  with_machine(() => {
+    for name in names { write_file("{folder}/{name}", "") }
 
-    expect refusal(five_controllers, exit_code: 1).contains("isn't empty")
+    expect refusal(on_disk(), exit_code: 1).contains("isn't empty")
   })
 }
 
@@ -410,77 +354,77 @@ test "a start on a folder with anything of somebody else's and no run is refused
 ) {
   own = each("lost+found", "run.0", "run.1")  // It may be there too, but doesn't excuse the rest.
   by_name = Map.of(strangers, stranger => (stranger.name(), stranger))
-  scenarios.run(main.main, autostart: false, () => {
-    if not by_name.has(own) { write_file("runs/soak/{own}", "") }
+  with_machine(() => {
+    if not by_name.has(own) { write_file("{folder}/{own}", "") }
     for name, stranger in by_name {
-      write_file("runs/soak/{name}{if stranger.is_folder { "/notes" } else { "" }}", "mine")
+      write_file("{folder}/{name}{if stranger.is_folder { "/notes" } else { "" }}", "mine")
     }
 
-    _ = refusal(five_controllers, exit_code: 1)
+    _ = refusal(on_disk(), exit_code: 1)
   })
 }
 
 test "a fresh run begins on whatever first starts left, wherever they were cut short" {
   has_lost_and_found = each(false, true)
   stop = each(Stop.kill, Stop.power_loss)
-  scenarios.run(() => run_main(1 << 20), autostart: false, () => {
-    if has_lost_and_found { write_file("runs/soak/lost+found/#12", "found") }
-    udp_connect_to("engineer", 8091)
+  with_machine(() => {
+    if has_lost_and_found { write_file("{folder}/lost+found/#12", "found") }
     simulate(() => {
       for _ in 0..2 {
-        start(options(five_controllers))
+        start(on_disk())
         wait(1s)
         halt(stop)
       }
     })
 
-    start(options(five_controllers))
+    start(on_disk())
     expect ask("status") == ["cycle=1 phase=awake pending="]
   })
 }
 
 test "a fresh run begins where a first start's first record was cut short, even twice" {
   kept_bytes = each(0, 1, 10, 20)
-  with_data(() => {
+  with_server(on_disk(), () => {
     for _ in 0..2 {
       kill()
       write_file(log_file, written_log()[..kept_bytes])
       write_file(spare_file, "")
-      remove_file("runs/soak/run.begun")
+      remove_file("{folder}/run.begun")
       start([])
       expect ask("status") == ["cycle=1 phase=awake pending="]
     }
 
-    expect files().has("runs/soak/run.torn") == (kept_bytes == 20)
+    expect files().has("{folder}/run.torn") == (kept_bytes == 20)
   })
 }
 
 fn rename_in_folder(from: Str, to: Str) {
-  scenarios.main_host().run_function(() => io.rename("runs/soak/{from}", "runs/soak/{to}"))
+  inside: Path = folder
+  scenarios.main_host().run_function(() => io.rename("{inside}/{from}", "{inside}/{to}"))
 }
 
 test "a fresh run doesn't begin on an archived one, which opens once it's put back" {
   names = ["run.0", "run.1", "run.begun"]
-  with_data(() => {
+  with_server(on_disk(), () => {
     wake_by_lid()
     send_sigterm()
     for name in names { rename_in_folder(name, "{name}.gz") }
 
-    expect refusal(five_controllers, exit_code: 1).contains("isn't empty")
+    expect refusal(on_disk(), exit_code: 1).contains("isn't empty")
     for name in names { rename_in_folder("{name}.gz", name) }
 
-    write_file("runs/soak/run.sh", "")
+    write_file("{folder}/run.sh", "")
     start([])
     expect ask("status") == ["cycle=2 phase=awake pending="]
   })
 }
 
 test "a start on a full disk is refused, and a later one carries on" {
-  with_data(() => {
+  with_server(on_disk(), () => {
     wake_by_lid()
     kill()
     set_disk_fault(:full)
-    result = run_command(options("timer,lid,power").join(" "))
+    result = run_command(on_disk("timer,lid,power").join(" "))
     expect result.exit_code == 1 and result.stdout == ""
     set_disk_fault(:ok)
     start([])
@@ -489,7 +433,7 @@ test "a start on a full disk is refused, and a later one carries on" {
 }
 
 test "a compacted log has the whole run, and doesn't grow with each message" {
-  with_data(min_log_growth: 1, () => {
+  with_server(on_disk(), min_log_growth: 1, () => {
     wake_by_lid()
     accept("radio", "pending radio 1")
     accept("power", "suspending power 4 2")
@@ -498,8 +442,8 @@ test "a compacted log has the whole run, and doesn't grow with each message" {
 
     kill()
     expect files().values().sum(file => file.count(byte => byte != 0)) < 2000
-    expect refusal("power,keypad,radio", exit_code: 2).contains("timer,lid")
-    start(options("timer,radio,keypad,lid,power"))
+    expect refusal(on_disk("power,keypad,radio"), exit_code: 2).contains("timer,lid")
+    start(on_disk("timer,radio,keypad,lid,power"))
     expect send("engineer", "history") == history
     expect ask("status") == ["cycle=2 phase=entering pending=radio"]
     expect send("lid", "pending lid 1") == "ignored lid 1 last=1\n"
@@ -536,17 +480,14 @@ const two_cycles = [
 ]
 
 test "whatever fails, from the first start on, nothing that was acknowledged is lost" {
-  min_log_growth = each(1, 1 << 20)
-  scenarios.run(() => run_main(min_log_growth), autostart: false, () => {
+  with_machine(min_log_growth: each(1, 1 << 20), () => {
     var told = Set<Text>(), done = 0
-    for name in five_controllers.split(',') { udp_connect_to(name, 8090) }
-    udp_connect_to("engineer", 8091)
     simulate(() => {
-      start(options(five_controllers))
+      start(on_disk())
       while done < 3 and deliver(two_cycles[done], edit told) { done += 1 }
 
       kill()
-      start(options("timer,lid,radio,power"))
+      start(on_disk("timer,lid,radio,power"))
       while done < two_cycles.size and deliver(two_cycles[done], edit told) { done += 1 }
     })
 
@@ -571,8 +512,8 @@ fn report_and_watch(name: Str) -> (Text, Text) {
 
 test "whatever controllers and engineers are told at the same time outlasts a power cut" {
   names = ["power", "lid", "timer"]
-  with_data(() => {
-    for name in names { udp_connect_to("{name}'s engineer", 8091) }
+  with_server(on_disk(), () => {
+    for name in names { connect_engineer("{name}'s engineer") }
 
     told = simulate(() => tasks.map(names, name => report_and_watch(name)))
     restart(:power_loss)
@@ -592,15 +533,13 @@ test "whatever controllers and engineers are told at the same time outlasts a po
   })
 }
 
-const without_radio = "power,lid,keypad,timer"
-
 test "a retired controller's latch doesn't wake the board, and it's sent no verdict" {
-  with_data(min_log_growth: each(1, 1 << 20), () => {
+  with_server(on_disk(), min_log_growth: each(1, 1 << 20), () => {
     accept("power", "suspending power 1 1")
     accept("power", "suspended power 2 1")
     accept("radio", "pending radio 1")
     accept("timer", "pending timer 1")
-    start(options(without_radio, retire: "radio"))
+    start(on_disk(without_radio, retire: "radio"))
     expect ask("status") == ["cycle=1 phase=asleep pending=timer"]
     expect send("power", "resumed power 3 1") == "ok power 3 cycle=1 wake=timer\n"
     for name in ["power", "timer"] {
@@ -613,10 +552,10 @@ test "a retired controller's latch doesn't wake the board, and it's sent no verd
 }
 
 test "a retired controller can't abort an entry, which goes on" {
-  with_data(() => {
+  with_server(on_disk(), () => {
     accept("radio", "clear radio 1")
     accept("power", "suspending power 1 1")
-    start(options(without_radio, retire: "radio"))
+    start(on_disk(without_radio, retire: "radio"))
     expect send("radio", "pending radio 2") == "error unknown-controller\n"
     expect ask("status") == ["cycle=1 phase=entering pending="]
     expect send("power", "suspended power 2 1") == "ok power 2\n"
@@ -626,34 +565,34 @@ test "a retired controller can't abort an entry, which goes on" {
 
 test "the run remembers who's retired, until the priority list brings it back" {
   stop = each(Stop.all)
-  with_data(() => {
+  with_server(on_disk(), () => {
     accept("radio", "pending radio 1")
     accept("lid", "pending lid 1")
-    start(options(without_radio, retire: "radio"))
+    start(on_disk(without_radio, retire: "radio"))
     halt(stop)
     for retire in [none, some("radio,usb")] {
-      start(options(without_radio, retire))
+      start(on_disk(without_radio, retire))
       expect ask("status") == ["cycle=1 phase=awake pending=lid"]
     }
 
     expect ask("history source=usb") == ["error unknown-controller"]
-    start(options("radio,power,lid,keypad,timer"))
+    start(on_disk("radio,power,lid,keypad,timer"))
     expect ask("status") == ["cycle=1 phase=awake pending=lid"]
     expect send("radio", "pending radio 1") == "ignored radio 1 last=1\n"
     expect send("radio", "pending radio 2") == "ok radio 2\n"
     expect ask("status") == ["cycle=1 phase=awake pending=radio,lid"]
     halt(stop)
-    expect refusal(without_radio, exit_code: 2).contains("radio")
+    expect refusal(on_disk(without_radio), exit_code: 2).contains("radio")
   })
 }
 
 test "a start that leaves out another controller retires nobody" {
-  with_data(() => {
+  with_server(on_disk(), () => {
     accept("radio", "pending radio 1")
     accept("keypad", "pending keypad 1")
     send_sigterm()
-    expect refusal("power,lid,timer", retire: "radio", exit_code: 2).ends_with(" keypad\n")
-    start(options(five_controllers))
+    expect refusal(on_disk("power,lid,timer", retire: "radio"), exit_code: 2).ends_with(" keypad\n")
+    start(on_disk())
     expect ask("status") == ["cycle=1 phase=awake pending=keypad,radio"]
   })
 }
@@ -666,8 +605,8 @@ test "a bad --retire stops the server from starting, and says why" {
     (without_radio, "radio,", "can't be a controller's name"),
     (without_radio, "", "no controller"),
   )
-  scenarios.run(main.main, autostart: false, () => {
-    expect refusal(priority, retire, exit_code: 2).contains(reason)
+  with_machine(() => {
+    expect refusal(on_disk(priority, retire), exit_code: 2).contains(reason)
   })
 }
 
@@ -676,43 +615,43 @@ test "an option that's given twice is named, and the start changes nothing" {
     ("--retire", "keypad"),
     ("--retire", "radio"),
     ("--data", "other"),
-    ("--data", "runs/soak"),
+    ("--data", folder),
     ("--priority", without_radio),
     ("--port", "8092"),
-    ("--query-port", "8091"),
+    ("--query-port", "{scenes.query_port}"),
   )
   again = "{option}{each(" ", "=")}{value}".words().map(word => Text(word))
-  with_data(() => {
+  with_server(on_disk(), () => {
     accept("radio", "pending radio 1")
     accept("keypad", "pending keypad 1")
     send_sigterm()
     priority = if value == "keypad" { "power,lid,radio,timer" } else { without_radio }
-    reason = refusal(priority, retire: "radio", exit_code: 2, more: again)
+    reason = refusal(on_disk(priority, retire: "radio") + again, exit_code: 2)
     expect reason.contains("{option} was given twice")
-    expect not scenarios.main_host().edit_disk(disk => disk.is_folder("other"))
-    start(options(five_controllers))
+    expect not is_folder("other")
+    start(on_disk())
     expect ask("status") == ["cycle=1 phase=awake pending=keypad,radio"]
   })
 }
 
 test "an abort stands when its source is retired, and the history can still be searched for it" {
-  with_data(min_log_growth: each(1, 1 << 20), () => {
+  with_server(on_disk(), min_log_growth: each(1, 1 << 20), () => {
     accept("radio", "suspending radio 1 1")
     accept("radio", "pending radio 2")
     expect receive("radio") == "verdict radio cycle=1 abort=radio\n"
-    start(options(without_radio, retire: "radio"))
+    start(on_disk(without_radio, retire: "radio"))
     expect ask("status") == ["cycle=1 phase=aborting pending="]
     for sequence in 1..=20 { accept("lid", "pending lid {sequence}") }
 
     expect send("power", "cancelled power 1 1") == "ok power 1 cycle=1 abort=radio\n"
-    start(options(without_radio))
+    start(on_disk(without_radio))
     expect ask("history source=radio") == ["cycle=1 abort=radio sources=radio,lid", "end"]
   })
 }
 
 // Either the radio is retired and the lid is back, or neither has happened. Returns which.
 fn has_swapped() -> Bool {
-  result = run_command(shlex.join(options("power")))
+  result = run_command(shlex.join(on_disk("power")))
   expect result.exit_code == 2
   expect result.stderr.ends_with(" lacks lid\n") or result.stderr.ends_with(" lacks radio\n")
   result.stderr.ends_with(" lid\n")
@@ -721,16 +660,16 @@ fn has_swapped() -> Bool {
 fn retire_lid() {
   for name in ["radio", "lid", "power"] { accept(name, "pending {name} 1") }
 
-  start(options("power,radio", retire: "lid"))
+  start(on_disk("power,radio", retire: "lid"))
   kill()
 }
 
 test "a start that the disk fails at any sync retires nobody and brings nobody back" {
-  with_data(() => {
+  with_server(on_disk(), () => {
     retire_lid()
     for syncs in 0..20 {
       set_disk_fault(:error_after(syncs), optional: true)
-      attempt = scenarios.start_command(shlex.join(options("power,lid", retire: "radio")))
+      attempt = scenarios.start_command(shlex.join(on_disk("power,lid", retire: "radio")))
       exit_code = attempt.wait_for_exit(1s)
       set_disk_fault(:ok)
       if exit_code is none {
@@ -750,12 +689,12 @@ test "a start that the disk fails at any sync retires nobody and brings nobody b
 
 test "whatever fails, a start retires and brings back all or nothing, and all once it's ready" {
   waits_until_ready = each(false, true)
-  with_data(() => {
+  with_server(on_disk(), () => {
     retire_lid()
     since = checkpoint()
 
     // This returns once the ports are open, which is before the folder has been read.
-    simulate(() => start(options("power,lid", retire: "radio")))
+    simulate(() => start(on_disk("power,lid", retire: "radio")))
     if waits_until_ready {
       scenarios.wait_for(1m, () => since.output().contains("ready"))
     }
@@ -764,7 +703,7 @@ test "whatever fails, a start retires and brings back all or nothing, and all on
     swapped = has_swapped()
     if since.output().contains("ready") { expect swapped }
 
-    start(options(five_controllers))
+    start(on_disk())
     expect ask("status")
       == ["cycle=1 phase=awake pending={if swapped { "power" } else { "power,radio" }}"]
   })
