@@ -1,5 +1,6 @@
 // What controllers and engineers do in a scene.
 import server/scenarios { write_bytes }
+import ./scenes { three_controllers }
 
 // Sends a datagram, unless it's empty, and returns the next one that arrives, or "" if none does.
 pub fn send(socket: Str, text: Str) -> Text {
@@ -13,4 +14,19 @@ pub fn accept(socket: Str, text: Str) { expect send(socket, text).starts_with("o
 // Returns the lines of the answer to a query, without their times.
 pub fn ask(query: Str) -> List<Text> {
   send("engineer", query).lines().map(line => line.cut_text(" began=").0)
+}
+
+// Sends a datagram, and returns all that then arrive at any of the three controllers, each
+// after its address.
+pub fn exchange(sender: Str, text: Str) -> List<(Text, Text)> {
+  var arrived: List<(Text, Text)> = [(sender, send(sender, text))]
+  for socket in three_controllers.split(',') {
+    loop {
+      datagram = receive(socket)
+      if datagram.is_empty() { break }
+      arrived.push((socket, datagram))
+    }
+  }
+
+  arrived
 }
