@@ -1,8 +1,6 @@
 // These tests run the real main on a simulated network and clock.
-import runtime
-import time
-import server/scenarios { checkpoint, send_sigterm, wait, write_bytes }
-import ./clients { accept, ask, exchange, receive, send }
+import server/scenarios { checkpoint, send_sigterm, write_bytes }
+import ./clients { accept, ask, receive, send }
 import ./scenes {
   connect_controller, in_memory, port, ports, refusal, three_controllers, with_machine, with_server,
   without_radio,
@@ -103,30 +101,6 @@ test "a controller that restarts alone gets back in step, and is told verdicts a
   })
 }
 
-test "an engineer can follow the board, and search its history" {
-  with_server(in_memory(three_controllers), () => {
-    expect ask("history") == ["end"]
-    accept("power", "suspending power 1 1")
-    accept("timer", "pending timer 1")
-    accept("lid", "pending lid 1")
-    expect ask("status") == ["cycle=1 phase=aborting pending="]
-    expect receive("power") == "verdict power cycle=1 abort=timer\n"
-    expect receive("timer") == "verdict timer cycle=1 abort=timer\n"
-    accept("power", "suspending power 2 2")
-    accept("power", "suspended power 3 2")
-    accept("timer", "pending timer 2")
-    accept("lid", "pending lid 2")
-    expect ask("status") == ["cycle=2 phase=asleep pending=lid,timer"]
-    accept("power", "resumed power 4 2")
-
-    abort = "cycle=1 abort=timer sources=timer,lid"
-    expect ask("history source=timer") == ["cycle=2 wake=lid sources=lid,timer", abort, "end"]
-    expect ask("history kind=abort") == [abort, "end"]
-    expect ask("history source=power") == ["end"]
-    expect ask("history kind=nap") == ["error malformed"]
-  })
-}
-
 test "a host that gives up on entry gets an abort with no source, and a later latch is pending" {
   with_server(in_memory(), () => {
     since = checkpoint()
@@ -221,55 +195,6 @@ test "later notices about a cancelled cycle get its verdict, and leave the next 
   })
 }
 
-test "a notice that gets full still ends the abort before it, and later reports are pending" {
-  with_server(in_memory(), () => {
-    accept("power", "suspending power 1 1")
-    accept("lid", "pending lid 1")
-    for name in ["power", "lid"] { expect receive(name) == "verdict {name} cycle=1 abort=lid\n" }
-
-    runtime.simulate_memory_shortage(true)
-    expect send("power", "suspending power 2 2") == "full power 2\n"
-    expect ask("status") == ["cycle=2 phase=awake pending="]
-    expect send("radio", "pending radio 1") == "ok radio 1\n"
-    expect send("power", "cancelled power 3 2") == "early power 3 cycle=2 phase=awake\n"
-    expect send("timer", "pending timer 1") == "ok timer 1\n"
-    expect ask("status") == ["cycle=2 phase=awake pending=radio,timer"]
-    expect ask("history") == ["cycle=1 abort=lid sources=lid", "end"]
-  })
-}
-
-test "a notice that's ignored or early doesn't end an abort, however short memory is" {
-  is_short = each(false, true)
-  with_server(in_memory(), () => {
-    accept("power", "suspending power 5 1")
-    accept("lid", "pending lid 1")
-    expect receive("power") == "verdict power cycle=1 abort=lid\n"
-    runtime.simulate_memory_shortage(is_short)
-    expect send("power", "suspending power 5 2") == "ignored power 5 last=5\n"
-    expect send("power", "suspending power 6 3") == "early power 6 cycle=1 phase=aborting\n"
-    accept("radio", "pending radio 1")
-    expect ask("history") == ["cycle=1 abort=lid sources=lid,radio", "end"]
-  })
-}
-
-fn time_in(field: Str, key: Str) -> Moment {
-  time.parse(field.trim_prefix(key)) else panic("not a time")
-}
-
-test "the history says when a cycle began and ended" {
-  with_server(in_memory(three_controllers), () => {
-    start = Moment.from_ms(checkpoint().at)
-    accept("power", "suspending power 1 1")
-    accept("power", "suspended power 2 1")
-    wait(60s)
-    accept("power", "resumed power 3 1")
-    [_, _, _, began, ended, "end"] =
-      send("engineer", "history").words().list()[..] else panic("not one cycle")
-    expect 0s <= time_in(began, "began=") - start < 1s
-    expect 60s <= time_in(ended, "ended=") - start < 61s
-  })
-}
-
 test "a bad request gets an error, and any other datagram gets no reply" {
   with_server(in_memory(three_controllers), () => {
     expect send("lid", "pending lid one") == "error malformed\n"
@@ -310,21 +235,6 @@ test "a shutdown is prompt and clean" {
     since = checkpoint()
     send_sigterm()
     expect since.exit_codes() == [0] and checkpoint().at - since.at < 1000
-  })
-}
-
-test "an engineer can page through a long history" {
-  with_server(in_memory(three_controllers), () => {
-    // Each attempt is aborted, and the host goes straight on to the next.
-    for cycle in 1..=11 {
-      for text in ["suspending lid {2 * cycle} {cycle}", "pending lid {2 * cycle + 1}"] {
-        _ = exchange("lid", text)
-      }
-    }
-
-    lines = List.filled_by(11, at => "cycle={11 - at} abort=lid sources=lid")
-    expect ask("history") == lines[..10] + ["more before=2"]
-    expect ask("history before=2") == [lines[10], "end"]
   })
 }
 

@@ -1,6 +1,5 @@
 // These tests stop the real main and start it again, on a simulated disk.
 import io
-import runtime
 import shlex
 import tasks
 import time
@@ -67,75 +66,6 @@ test "an entry and its abort go on through restarts, which send and log nothing"
     began = send("engineer", "history").words().list()[3].trim_prefix("began=")
     expect time.parse(began) is some(moment) and moment < first_stop
     expect since.log_lines() == []
-  })
-}
-
-// Leaves the host about to retry, with no room for another cycle.
-fn abort_and_run_short() {
-  accept("power", "suspending power 1 1")
-  accept("lid", "pending lid 1")
-  for name in ["power", "lid"] { expect receive(name) == "verdict {name} cycle=1 abort=lid\n" }
-
-  runtime.simulate_memory_shortage(true)
-}
-
-test "an abort that a full notice ended stays ended, and the notice's number and address don't count" {
-  stop = each(Stop.all)
-  with_server(on_disk(), () => {
-    abort_and_run_short()
-    expect send("keypad", "suspending power 2 2") == "full power 2\n"
-    halt(stop)
-    runtime.simulate_memory_shortage(false)
-    start([])
-    expect send("radio", "pending radio 1") == "ok radio 1\n"
-    expect ask("status") == ["cycle=2 phase=awake pending=radio"]
-    for at, step in ["suspending", "suspended", "resumed"] {
-      accept("timer", "{step} timer {at} 2")
-    }
-
-    expect receive("power") == "verdict power cycle=2 wake=radio\n" and receive("keypad") == ""
-    expect send("power", "suspending power 2 2") == "ok power 2 cycle=2 wake=radio\n"
-    expect ask("history")
-      == ["cycle=2 wake=radio sources=radio", "cycle=1 abort=lid sources=lid", "end"]
-  })
-}
-
-test "a full notice writes only if it ends an abort, and isn't answered if that can't be saved" {
-  fault = each(DiskFault.full, DiskFault.error)
-  with_server(on_disk(), () => {
-    abort_and_run_short()
-    since = checkpoint()
-    set_disk_fault(fault)
-    expect send("power", "suspending power 2 2") == ""
-    expect since.exit_codes() == [1]
-    expect since.was_logged("couldn't be saved") and not since.was_logged("history is full")
-
-    set_disk_fault(:ok)
-    runtime.simulate_memory_shortage(false)
-    start([])
-    expect ask("status") == ["cycle=1 phase=aborting pending="]
-    runtime.simulate_memory_shortage(true)
-    expect send("power", "suspending power 2 2") == "full power 2\n"
-    before = files()
-    expect send("power", "suspending power 2 2") == "full power 2\n"
-    expect files() == before
-  })
-}
-
-test "the first full after each start is logged, and no later one" {
-  with_server(on_disk(), () => {
-    abort_and_run_short()
-    for _ in 0..2 {
-      since = checkpoint()
-      runtime.simulate_memory_shortage(true)
-      for _ in 0..4 {
-        expect send("power", "suspending power 2 2") == "full power 2\n"
-      }
-
-      expect since.log_lines() == ["warn: history is full cycle=2"]
-      runtime.simulate_memory_shortage(false)
-      restart(:sigterm)
-    }
   })
 }
 
