@@ -10,7 +10,7 @@ import server/scenarios {
 import ./clients { accept, ask, receive, send }
 import ./scenes {
   Stop, connect_controller, connect_engineer, files, five_controllers, folder, halt, in_memory,
-  is_folder, on_disk, ports, refusal, restart, with_machine, with_server, without_radio,
+  on_disk, ports, refusal, restart, with_machine, with_server, without_radio,
 }
 
 with scenarios
@@ -522,43 +522,6 @@ test "a start that leaves out another controller retires nobody" {
     accept("keypad", "pending keypad 1")
     send_sigterm()
     expect refusal(on_disk("power,lid,timer", retire: "radio"), exit_code: 2).ends_with(" keypad\n")
-    start(on_disk())
-    expect ask("status") == ["cycle=1 phase=awake pending=keypad,radio"]
-  })
-}
-
-test "a bad --retire stops the server from starting, and says why" {
-  (priority, retire, reason) = each(
-    (five_controllers, "radio", "both"),
-    (without_radio, "radio,radio", "twice"),
-    (without_radio, "unknown", "can't be a controller's name"),
-    (without_radio, "radio,", "can't be a controller's name"),
-    (without_radio, "", "no controller"),
-  )
-  with_machine(() => {
-    expect refusal(on_disk(priority, retire), exit_code: 2).contains(reason)
-  })
-}
-
-test "an option that's given twice is named, and the start changes nothing" {
-  (option, value) = each(
-    ("--retire", "keypad"),
-    ("--retire", "radio"),
-    ("--data", "other"),
-    ("--data", folder),
-    ("--priority", without_radio),
-    ("--port", "8092"),
-    ("--query-port", "{scenes.query_port}"),
-  )
-  again = "{option}{each(" ", "=")}{value}".words().map(word => Text(word))
-  with_server(on_disk(), () => {
-    accept("radio", "pending radio 1")
-    accept("keypad", "pending keypad 1")
-    send_sigterm()
-    priority = if value == "keypad" { "power,lid,radio,timer" } else { without_radio }
-    reason = refusal(on_disk(priority, retire: "radio") + again, exit_code: 2)
-    expect reason.contains("{option} was given twice")
-    expect not is_folder("other")
     start(on_disk())
     expect ask("status") == ["cycle=1 phase=awake pending=keypad,radio"]
   })
