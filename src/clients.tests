@@ -30,3 +30,15 @@ pub fn exchange(sender: Str, text: Str) -> List<(Text, Text)> {
 
   arrived
 }
+
+// Takes a fresh run through its first cycle, in which the timer and the lid latch.
+pub fn wake_by_lid() {
+  accept("power", "suspending power 1 1")
+  accept("power", "suspended power 2 1")
+  accept("timer", "pending timer 1")
+  accept("lid", "pending lid 1")
+  accept("power", "resumed power 3 1")
+  for name in ["power", "lid", "timer"] {
+    expect receive(name) == "verdict {name} cycle=1 wake=lid\n"
+  }
+}
