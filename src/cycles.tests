@@ -38,6 +38,21 @@ test "a latch during entry aborts the suspend at once, and is logged" {
   })
 }
 
+test "if the host sleeps despite an abort, what woke it is still pending in the next cycle" {
+  with_server(in_memory(), () => {
+    accept("power", "suspending power 1 1")
+    accept("lid", "pending lid 1")
+    expect receive("power") == "verdict power cycle=1 abort=lid\n"
+    accept("power", "suspended power 2 1")
+    accept("timer", "pending timer 1")
+    expect send("power", "resumed power 3 1") == "ok power 3 cycle=1 abort=lid\n"
+    expect ask("status") == ["cycle=2 phase=awake pending=timer"]
+    accept("power", "suspending power 4 2")
+    accept("power", "suspended power 5 2")
+    expect send("power", "resumed power 6 2") == "ok power 6 cycle=2 wake=timer\n"
+  })
+}
+
 test "a late copy of a report doesn't explain a later wake, which is logged as unknown" {
   with_server(in_memory(three_controllers), () => {
     since = checkpoint()

@@ -79,3 +79,15 @@ test "each port ignores what's meant for the other" {
     expect send("lid", "pending lid 1") == "ok lid 1\n"
   })
 }
+
+test "names are case-sensitive and may be the protocol's words, and numbers may have leading zeros" {
+  with_server(in_memory("Lid,lid,status,end"), () => {
+    expect send("lid", "pending lid 007") == "ok lid 7\n"
+    expect send("lid", "pending Lid 1") == "ok Lid 1\n"
+    expect send("lid", "pending LID 1") == "error unknown-controller\n"
+    expect send("lid", "suspending status 1 01") == "ok status 1\n"
+    expect send("lid", "pending end 1") == "ok end 1\n"
+    expect ask("status") == ["cycle=1 phase=aborting pending=Lid,lid"]
+    expect ask("history source=end") == ["cycle=1 abort=end sources=end", "end"]
+  })
+}

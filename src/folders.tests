@@ -16,6 +16,13 @@ test "a file isn't taken for the folder" {
   })
 }
 
+test "a path that ends with a dot is refused" {
+  with_server(on_disk(), () => {
+    send_sigterm()
+    expect refusal(on_disk(data: "{folder}/."), exit_code: 1).contains("invalid path")
+  })
+}
+
 const log_file = "{folder}/run.0"
 const spare_file = "{folder}/run.1"
 

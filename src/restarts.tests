@@ -142,3 +142,19 @@ test "a compacted log has the whole run, and doesn't grow with each message" {
     }
   })
 }
+
+test "a host that counts from cycle 1 again gets the old verdict, and isn't recorded" {
+  with_server(on_disk(data: "soak"), () => {
+    accept("power", "suspending power 1 1")
+    accept("power", "suspended power 2 1")
+    accept("lid", "pending lid 1")
+    accept("power", "resumed power 3 1")
+    expect receive("power") == "verdict power cycle=1 wake=lid\n"
+    start(on_disk(data: "soak/"))
+    expect send("power", "suspending power 4 1") == "ok power 4 cycle=1 wake=lid\n"
+    accept("timer", "pending timer 1")
+    expect send("power", "resumed power 5 1") == "ok power 5 cycle=1 wake=lid\n"
+    expect ask("status") == ["cycle=2 phase=awake pending=timer"]
+    expect ask("history") == ["cycle=1 wake=lid sources=lid", "end"]
+  })
+}

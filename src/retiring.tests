@@ -86,6 +86,18 @@ test "the run remembers who's retired, until the priority list brings it back" {
   })
 }
 
+test "a controller that has used the last sequence number isn't heard, even once it's brought back" {
+  last = "18446744073709551615"
+  with_server(on_disk(), () => {
+    expect send("radio", "clear radio {last}") == "ok radio {last}\n"
+    start(on_disk(without_radio, retire: "radio"))
+    start(on_disk())
+    expect send("radio", "pending radio 0") == "ignored radio 0 last={last}\n"
+    expect send("radio", "pending radio 18446744073709551616") == "error malformed\n"
+    expect ask("status") == ["cycle=1 phase=awake pending="]
+  })
+}
+
 test "a start that leaves out another controller retires nobody" {
   with_server(on_disk(), () => {
     accept("radio", "pending radio 1")
