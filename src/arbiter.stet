@@ -9,7 +9,7 @@ pub data Message { source: Source, sequence: Sequence, event: Event }
 
 // Why a message wasn't accepted. An early notice doesn't use up its sequence number, so the notice
 // that it overtook still counts, and it can then be sent again as it was.
-pub type Rejection = stale(last: Sequence) | early | history_full
+pub type Rejection = stale(last: Sequence) | early | history_full(ended_abort: Bool)
 
 pub type Arbiter {
   pub readonly board: Board = Board.new(),
@@ -62,8 +62,8 @@ pub fn Arbiter.receive(edit self, message: Message, now: Moment, has_room: Bool)
   }
 
   // A rejected message changes nothing, except that a lack of room leaves the board awake.
-  claim if fails :history_full {
-    is_same_but_awake(old self, self)
+  claim if fails :history_full(ended_abort) {
+    is_same_but_awake(old self, self) and ended_abort == not identical(@board, old @board)
   } else if fails {
     identical(self, old self)
   }
@@ -74,7 +74,7 @@ pub fn Arbiter.receive(edit self, message: Message, now: Moment, has_room: Bool)
     if message.event is :notice(notice) and board.skips_ahead(old @board, notice) {
       fails :early
     } else if board.begins_cycle(old @board, message.event) and not has_room {
-      fails :history_full
+      fails :history_full(_)
     } else {
       succeeds
     }
@@ -127,8 +127,7 @@ pub fn Arbiter.receive(edit self, message: Message, now: Moment, has_room: Bool)
     timing = @board.timing(notice)
     if timing is :early { fail :early }
     if timing is :due and notice.step is :suspending and not has_room {
-      @board.end_abort()
-      fail :history_full
+      fail :history_full(ended_abort: @board.end_abort())
     }
   }
 

@@ -35,7 +35,7 @@ test "without room, a cycle that's under way finishes, but no other begins" {
 
   expect arbiter.board.history.size == 1
   next = notice_message(9, :suspending, 2)
-  expect arbiter.receive(next, Clock.now(), has_room: false) fails :history_full
+  expect arbiter.receive(next, Clock.now(), has_room: false) fails :history_full(false)
   expect arbiter.receive(next, Clock.now(), has_room: true) is none
 }
 
@@ -62,7 +62,7 @@ test "without room, an aborted cycle still takes latches and ends, but isn't ret
 
   retry = notice_message(2, :suspending, 2)
   if each(true, false) {
-    expect arbiter.receive(retry, Clock.now(), has_room: false) fails :history_full
+    expect arbiter.receive(retry, Clock.now(), has_room: false) fails :history_full(true)
   }
 
   leave = notice_message(2, each(Step.suspended, Step.resumed, Step.cancelled), 1)

@@ -329,9 +329,12 @@ pub fn Board.after(self, source: Source, event: Event, now: Moment) -> (Board, C
   (board, decided)
 }
 
-// For a host that has gone on to its next attempt, when that cycle can't begin.
-pub fn Board.end_abort(edit self) {
-  if @phase is :aborting { @phase = :awake }
+// For a host that has gone on to its next attempt, when that cycle can't begin. Returns whether
+// there was an abort to end.
+pub fn Board.end_abort(edit self) -> Bool {
+  if @phase is not :aborting { return false }
+  @phase = :awake
+  true
 }
 
 fn Board.latch(edit self, source: Source, now: Moment) -> Cycle? {

@@ -4,7 +4,8 @@ import server/config
 import server/mailbox
 import ./address { Address }
 import ./arbiter {
-  Arbiter, Message, Sequence, forgets_nothing, has_heard_from, is_newer, is_same_but_awake,
+  Arbiter, Message, Rejection, Sequence, forgets_nothing, has_heard_from, is_newer,
+  is_same_but_awake,
 }
 import ./board { Board, Cycle, Source, begins_cycle, continues_cycle, has_moved_on, is_in_entry_of }
 import ./history
@@ -18,6 +19,12 @@ import ./saved { Controller, Damaged, Fact, Run }
 const growth_bytes_per_cycle = 128
 
 pub data Datagram { to: Address, text: Text }
+
+// What became of a message. An accepted one may have given a cycle its verdict.
+type Outcome = accepted(decided: Cycle?) | rejected(Rejection)
+
+// The datagrams are the sender's answer, and then any verdicts.
+data Receipt { outcome: Outcome, datagrams: List<Datagram> }
 
 pub shared port Inbox = mailbox.Mailbox<(Address, Request), List<Datagram>>
 
@@ -94,7 +101,7 @@ fn Owner.handle(
   claim Owner.receive.calls.size == 1
   claim before Owner.receive(_, from, passed) { from == sender and passed == message }
   claim if succeeds {
-    last Owner.receive returned datagrams and result == datagrams
+    last Owner.receive returned receipt and result == receipt.datagrams
   }
 
   // An accepted message isn't answered, announced or logged until it's saved.
@@ -108,7 +115,7 @@ fn Owner.handle(
     }
   }
 
-  claim before Owner.log(_, _) { old kept is none or Journal.save returned _ }
+  claim before Owner.log_verdict(_, _) { old kept is none or Journal.save returned _ }
 
   // Nor is a refused one that changed the board, whose number and address aren't saved. No other
   // saves anything.
@@ -126,28 +133,34 @@ fn Owner.handle(
     Journal.save never called and Journal.compact_if_due never called
   }
 
-  last = @arbiter.last_accepted.get(message.source)
-  phase = @arbiter.board.phase
-  had_been_full = @has_been_full
-  undecided = @arbiter.board.history.size + 1
-  datagrams = @receive(sender, message)
-  was_accepted = @arbiter.last_accepted.get(message.source) != last
-  if edit kept is some(disk) {
-    if was_accepted {
-      controller = Controller { last: message.sequence, address: sender.endpoint() }
-      disk.save(saved.changes(@arbiter.board, message.source, controller))
-      disk.compact_if_due(put => @describe(put))
-    } else if @arbiter.board.phase != phase {
-      disk.save([saved.position(@arbiter.board)])  // A notice that got `full` has ended an abort.
-    }
+  // Only a notice that gets `full` uses up the log line that says so.
+  claim if @has_been_full != old @has_been_full {
+    last Owner.receive returned receipt and receipt.outcome is :rejected(:history_full(_))
   }
 
-  if @arbiter.board.recorded(undecided) is some(cycle) { @log(cycle) }
-  if @has_been_full and not had_been_full {
-    logging.log(:warn, "history is full", numbers: [("cycle", undecided)])
+  Receipt { outcome, datagrams } = @receive(sender, message)
+  if edit kept is some(disk) { @save(edit disk, sender, message, outcome) }
+  match outcome {
+    :accepted(some(cycle)) => @log_verdict(cycle)
+    :rejected(:history_full(_)) => @log_first_full()
+    :accepted(none) | :rejected(:stale(_) | :early) => {}
   }
 
   datagrams
+}
+
+fn Owner.save(self, edit disk: Journal, sender: Address, message: Message, outcome: Outcome) {
+  match outcome {
+    :accepted(_) => {
+      controller = Controller { last: message.sequence, address: sender.endpoint() }
+      disk.save(saved.changes(@arbiter.board, message.source, controller))
+      disk.compact_if_due(put => @describe(put))
+    }
+    :rejected(:history_full(ended_abort)) => if ended_abort {
+      disk.save([saved.position(@arbiter.board)])
+    }
+    :rejected(:stale(_) | :early) => {}
+  }
 }
 
 // The controllers come first, so that a reader knows of any that are left out before it needs them.
@@ -187,7 +200,7 @@ spec fn tells_everyone(owner: Owner, datagrams: [Datagram], cycle: Cycle) -> Boo
   }
 }
 
-fn Owner.receive(edit self, sender: Address, message: Message) -> List<Datagram> {
+fn Owner.receive(edit self, sender: Address, message: Message) -> Receipt {
   // The parser refuses a retired controller's datagrams, but proofs don't follow the mailbox.
   require @roster.is_on_board(message.source)
 
@@ -215,8 +228,8 @@ fn Owner.receive(edit self, sender: Address, message: Message) -> List<Datagram>
   // And an entry is over once the host says that it has moved on, unless it's told that its notice
   // is ignored or early.
   claim if message.event is :notice(notice)
-      and not result[0].text.starts_with("ignored ")
-      and not result[0].text.starts_with("early ") {
+      and not result.datagrams[0].text.starts_with("ignored ")
+      and not result.datagrams[0].text.starts_with("early ") {
     every cycle: Int {
       if has_moved_on(notice, cycle) { not is_in_entry_of(@arbiter.board, cycle) }
     }
@@ -242,7 +255,7 @@ fn Owner.receive(edit self, sender: Address, message: Message) -> List<Datagram>
         @arbiter.board,
         (old @arbiter.board).after(message.source, message.event, now).0,
       )
-  } else if result[0].text.starts_with("full ") {
+  } else if result.datagrams[0].text.starts_with("full ") {
     is_same_but_awake(old @arbiter, @arbiter) and identical(@addresses, old @addresses)
   } else {
     identical(self, old self)
@@ -260,43 +273,53 @@ fn Owner.receive(edit self, sender: Address, message: Message) -> List<Datagram>
   }
 
   // The sender is answered first. If that's about a decided cycle, it has the recorded verdict.
-  claim result.size >= 1 and result[0].to == sender
+  claim result.datagrams.size >= 1 and result.datagrams[0].to == sender
   claim if (has_accepted(old self, self, message) or not is_new)
       and message.event is :notice(notice)
       and @arbiter.board.history.get(notice.cycle - 1) is some(cycle) {
-    replies.tells_verdict(result[0].text, @roster, cycle)
+    replies.tells_verdict(result.datagrams[0].text, @roster, cycle)
   }
 
   // The answer's first word is true, since it tells a controller whether to send the message again.
-  claim result[0].text.starts_with("ok ") == has_accepted(old self, self, message)
-  claim result[0].text.starts_with("ignored ") == not is_new
-  claim if result[0].text.starts_with("full ") {
+  claim result.datagrams[0].text.starts_with("ok ") == has_accepted(old self, self, message)
+  claim result.datagrams[0].text.starts_with("ignored ") == not is_new
+  claim if result.datagrams[0].text.starts_with("full ") {
     begins_cycle(old @arbiter.board, message.event) and config.has_memory_for_growth returned false
   }
 
   claim if is_new and continues_cycle(old @arbiter.board, message.event) {
-    result[0].text.starts_with("ok ")
+    result.datagrams[0].text.starts_with("ok ")
   }
 
   // Each new verdict goes once to every controller that isn't retired, as it was recorded. Nothing
   // else is sent.
   claim if @arbiter.board.history.get((old @arbiter.board.history).size) is some(cycle) {
-    tells_everyone(self, result[1..], cycle)
+    tells_everyone(self, result.datagrams[1..], cycle)
   } else {
-    result.size == 1
+    result.datagrams.size == 1
+  }
+
+  // The outcome is what the sender is told, and has just the verdict that's new in the history.
+  claim (result.outcome is :accepted(_)) == has_accepted(old self, self, message)
+  claim (result.outcome is :rejected(:history_full(_)))
+    == result.datagrams[0].text.starts_with("full ")
+  claim match result.outcome {
+    :accepted(decided) => decided == @arbiter.board.history.get((old @arbiter.board.history).size)
+    :rejected(:history_full(ended_abort)) =>
+      ended_abort == not identical(@arbiter.board, old @arbiter.board)
+    :rejected(:stale(_) | :early) => true
   }
 
   has_room = config.has_memory_for_growth(@arbiter.board.history.size * growth_bytes_per_cycle)
   decided = @arbiter.receive(message, Clock.now(), has_room) catch rejection {
-    if rejection is :history_full { @has_been_full = true }
     text = replies.rejected(@roster, @arbiter.board, message, rejection)
-    return [Datagram { to: sender, text }]
+    return Receipt { outcome: :rejected(rejection), datagrams: [Datagram { to: sender, text }] }
   }
 
   @addresses[message.source] = sender
   answer = Datagram { to: sender, text: replies.accepted(@roster, @arbiter.board, message) }
-  cycle = decided else return [answer]
-  [answer] + @announcements(cycle)
+  datagrams = if decided is some(cycle) { [answer] + @announcements(cycle) } else { [answer] }
+  Receipt { outcome: :accepted(decided), datagrams }
 }
 
 fn Owner.announcements(self, cycle: Cycle) -> List<Datagram> {
@@ -305,7 +328,7 @@ fn Owner.announcements(self, cycle: Cycle) -> List<Datagram> {
     .map(entry => Datagram { to: entry.value, text: replies.verdict(@roster, entry.key, cycle) })
 }
 
-fn Owner.log(self, cycle: Cycle) {
+fn Owner.log_verdict(self, cycle: Cycle) {
   numbers: [(LogLine, Int)] = [("cycle", cycle.number)]
   match cycle.verdict {
     :wake(_) => {}
@@ -317,4 +340,10 @@ fn Owner.log(self, cycle: Cycle) {
 
 fn log_abort(source: Str, numbers: [(LogLine, Int)]) {
   logging.log(:warn, "suspend aborted", [("source", "{source}")], numbers)
+}
+
+fn Owner.log_first_full(edit self) {
+  if @has_been_full { return }
+  @has_been_full = true
+  logging.log(:warn, "history is full", numbers: [("cycle", @arbiter.board.current_cycle())])
 }

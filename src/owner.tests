@@ -14,7 +14,7 @@ test "a retired controller is sent no verdict" {
 
   var owner = Owner.restore(roster, run)
   resume = Message { source: 0, sequence: 2, event: :notice(Notice { step: :resumed, cycle: 1 }) }
-  expect owner.receive(:saved(endpoint(0)), resume) == [
+  expect owner.receive(:saved(endpoint(0)), resume).datagrams == [
     Datagram { to: :saved(endpoint(0)), text: "ok power 2 cycle=1 wake=unknown\n" },
     Datagram { to: :saved(endpoint(1)), text: "verdict lid cycle=1 wake=unknown\n" },
     Datagram { to: :saved(endpoint(0)), text: "verdict power cycle=1 wake=unknown\n" },

@@ -71,7 +71,7 @@ pub fn rejected(roster: Roster, board: Board, message: Message, rejection: Rejec
   match rejection {
     :stale(last) => "ignored {about} last={last}{repeated_verdict(roster, board, message)}\n"
     :early => "early {about} {position_fields(board)}\n"
-    :history_full => "full {about}\n"
+    :history_full(_) => "full {about}\n"
   }
 }
 
