@@ -80,10 +80,6 @@ pub fn Arbiter.receive(edit self, message: Message, now: Moment, has_room: Bool)
     }
   }
 
-  // However short memory is, no report is lost, and a cycle that's under way can finish.
-  claim if is_new and message.event is not :notice(_) { succeeds }
-  claim if is_new and board.continues_cycle(old @board, message.event) { succeeds }
-
   // An accepted message does just what Board.apply claims, and its verdict is the one returned.
   claim if succeeds {
     identical((@board, result), (old @board).after(message.source, message.event, now))

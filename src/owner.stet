@@ -204,6 +204,88 @@ fn Owner.receive(edit self, sender: Address, message: Message) -> Receipt {
   // The parser refuses a retired controller's datagrams, but proofs don't follow the mailbox.
   require @roster.is_on_board(message.source)
 
+  spec is_new = is_newer(old @arbiter, message)
+  spec reply = result.datagrams[0].text
+
+  // Each message goes to the arbiter once, as it came, and the arbiter decides whether to accept
+  // it.
+  claim has_accepted(old self, self, message) == (Arbiter.receive returned _)
+  claim Arbiter.receive.calls.size == 1
+  claim before Arbiter.receive(_, passed, now, has_room) {
+    passed == message
+      and last Clock.now returned now
+      and last config.has_memory_for_growth returned has_room
+  }
+
+  // The sender is answered first. The answer's first word is true, since it tells a controller
+  // whether to send the message again.
+  claim result.datagrams.size >= 1 and result.datagrams[0].to == sender
+  claim reply.starts_with("ok ") == has_accepted(old self, self, message)
+  claim reply.starts_with("ignored ") == not is_new
+
+  // An answer about a decided cycle has the recorded verdict.
+  claim if (has_accepted(old self, self, message) or not is_new)
+      and message.event is :notice(notice)
+      and @arbiter.board.history.get(notice.cycle - 1) is some(cycle) {
+    replies.tells_verdict(reply, @roster, cycle)
+  }
+
+  // Each new verdict goes once to every controller that isn't retired, as it was recorded. Nothing
+  // else is sent.
+  claim if @arbiter.board.history.get((old @arbiter.board.history).size) is some(cycle) {
+    tells_everyone(self, result.datagrams[1..], cycle)
+  } else {
+    result.datagrams.size == 1
+  }
+
+  // The outcome agrees with the answer, and says just what there is to save and to log.
+  claim (result.outcome is :rejected(:history_full(_))) == reply.starts_with("full ")
+  claim (result.outcome is :accepted(_)) == has_accepted(old self, self, message)
+  claim match result.outcome {
+    :accepted(decided) => decided == @arbiter.board.history.get((old @arbiter.board.history).size)
+    :rejected(:history_full(ended_abort)) =>
+      ended_abort == not identical(@arbiter.board, old @arbiter.board)
+    :rejected(:stale(_) | :early) => true
+  }
+
+  // However short memory is, no report is lost, and a cycle that's under way can finish.
+  claim if is_new and message.event is not :notice(_) { has_accepted(old self, self, message) }
+  claim if is_new and continues_cycle(old @arbiter.board, message.event) {
+    has_accepted(old self, self, message)
+  }
+
+  // An accepted message does just what Board.apply claims. It moves its own controller's address,
+  // and no other's.
+  claim if has_accepted(old self, self, message) {
+    last Clock.now returned now
+      and identical(
+        @arbiter.board,
+        (old @arbiter.board).after(message.source, message.event, now).0,
+      )
+  }
+
+  claim if has_accepted(old self, self, message) {
+    every source: Source {
+      if source == message.source {
+        @addresses.get(source) == sender
+      } else {
+        @addresses.get(source) == (old @addresses).get(source)
+      }
+    }
+  }
+
+  // A refused message changes nothing, so a stale one can't divert a controller's verdicts. The
+  // exception is `full`, which only refuses a new cycle that has no room, and leaves the board
+  // awake.
+  claim if reply.starts_with("full ") {
+    begins_cycle(old @arbiter.board, message.event)
+      and config.has_memory_for_growth returned false
+      and is_same_but_awake(old @arbiter, @arbiter)
+      and identical(@addresses, old @addresses)
+  } else if not has_accepted(old self, self, message) {
+    identical(self, old self)
+  }
+
   // No cycle comes to blame a retired controller, or to list it as a source.
   claim every at, cycle in @arbiter.board.history {
     every source: Source {
@@ -228,86 +310,11 @@ fn Owner.receive(edit self, sender: Address, message: Message) -> Receipt {
   // And an entry is over once the host says that it has moved on, unless it's told that its notice
   // is ignored or early.
   claim if message.event is :notice(notice)
-      and not result.datagrams[0].text.starts_with("ignored ")
-      and not result.datagrams[0].text.starts_with("early ") {
+      and not reply.starts_with("ignored ")
+      and not reply.starts_with("early ") {
     every cycle: Int {
       if has_moved_on(notice, cycle) { not is_in_entry_of(@arbiter.board, cycle) }
     }
-  }
-
-  // A stale message changes nothing, so it can't divert a controller's verdicts.
-  spec is_new = is_newer(old @arbiter, message)
-  claim if not is_new { identical(self, old self) }
-
-  // Each message goes to the arbiter once, as it came. Only a newer notice may still be refused.
-  claim has_accepted(old self, self, message) == (Arbiter.receive returned _)
-  claim Arbiter.receive.calls.size == 1
-  claim before Arbiter.receive(_, passed, now, has_room) {
-    passed == message
-      and last Clock.now returned now
-      and last config.has_memory_for_growth returned has_room
-  }
-
-  claim if is_new and message.event is not :notice(_) { has_accepted(old self, self, message) }
-  claim if has_accepted(old self, self, message) {
-    last Clock.now returned now
-      and identical(
-        @arbiter.board,
-        (old @arbiter.board).after(message.source, message.event, now).0,
-      )
-  } else if result.datagrams[0].text.starts_with("full ") {
-    is_same_but_awake(old @arbiter, @arbiter) and identical(@addresses, old @addresses)
-  } else {
-    identical(self, old self)
-  }
-
-  // An accepted message moves its own controller's address, and no other's.
-  claim if has_accepted(old self, self, message) {
-    every source: Source {
-      if source == message.source {
-        @addresses.get(source) == sender
-      } else {
-        @addresses.get(source) == (old @addresses).get(source)
-      }
-    }
-  }
-
-  // The sender is answered first. If that's about a decided cycle, it has the recorded verdict.
-  claim result.datagrams.size >= 1 and result.datagrams[0].to == sender
-  claim if (has_accepted(old self, self, message) or not is_new)
-      and message.event is :notice(notice)
-      and @arbiter.board.history.get(notice.cycle - 1) is some(cycle) {
-    replies.tells_verdict(result.datagrams[0].text, @roster, cycle)
-  }
-
-  // The answer's first word is true, since it tells a controller whether to send the message again.
-  claim result.datagrams[0].text.starts_with("ok ") == has_accepted(old self, self, message)
-  claim result.datagrams[0].text.starts_with("ignored ") == not is_new
-  claim if result.datagrams[0].text.starts_with("full ") {
-    begins_cycle(old @arbiter.board, message.event) and config.has_memory_for_growth returned false
-  }
-
-  claim if is_new and continues_cycle(old @arbiter.board, message.event) {
-    result.datagrams[0].text.starts_with("ok ")
-  }
-
-  // Each new verdict goes once to every controller that isn't retired, as it was recorded. Nothing
-  // else is sent.
-  claim if @arbiter.board.history.get((old @arbiter.board.history).size) is some(cycle) {
-    tells_everyone(self, result.datagrams[1..], cycle)
-  } else {
-    result.datagrams.size == 1
-  }
-
-  // The outcome is what the sender is told, and has just the verdict that's new in the history.
-  claim (result.outcome is :accepted(_)) == has_accepted(old self, self, message)
-  claim (result.outcome is :rejected(:history_full(_)))
-    == result.datagrams[0].text.starts_with("full ")
-  claim match result.outcome {
-    :accepted(decided) => decided == @arbiter.board.history.get((old @arbiter.board.history).size)
-    :rejected(:history_full(ended_abort)) =>
-      ended_abort == not identical(@arbiter.board, old @arbiter.board)
-    :rejected(:stale(_) | :early) => true
   }
 
   has_room = config.has_memory_for_growth(@arbiter.board.history.size * growth_bytes_per_cycle)
