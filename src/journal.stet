@@ -44,12 +44,12 @@ pub fn open(
 
   // Opening the log rewrites it. So it's only read at first, in case the start has to be refused.
   reader = read_log(folder, priority)
-  saved_roster = copy reader.saved_roster
-  if saved_roster is none { check_is_unused(folder) }
+  origin = copy reader.origin
+  if origin is :fresh { check_is_unused(folder) }
   (roster, run) = reader.finish(retiring)
 
   // A log that couldn't be found just now mustn't turn out to have records.
-  var log = wal.open_blocking(folder, log_name, _ => saved_roster is not none)
+  var log = wal.open_blocking(folder, log_name, _ => origin is :kept(_))
   if not log.is_ok() {
     fail error.other("the disk has no room to open the run in {folder}")
   }
@@ -57,11 +57,11 @@ pub fn open(
   log.set_checkpoint_size(min_growth)
   var journal = Journal { log, lock, roster }
   record = roster_record(roster)
-  if saved_roster is none { journal.append(record) }
+  if origin is :fresh { journal.append(record) }
   _ = io.open_to_write("{folder}/{marker_name}")
 
   // This retires controllers and brings them back, so it comes after all that the disk can refuse.
-  if saved_roster is some(previous) and previous != record { journal.append(record) }
+  if origin is :kept(previous) and not previous.matches(roster) { journal.append(record) }
   (journal, roster, run)
 }
 

@@ -4,19 +4,24 @@ import ./board { Cycle, Source, Verdict }
 import ./roster { Roster, max_retired }
 import ./saved { Damaged, Fact, Record, Run }
 
+// The names in a `priority` or `roster` record, where the retired follow those on the board.
+pub type SavedRoster { names: List<Text>, on_board: Size } where on_board <= names.size
+
+// A run is fresh until its first roster has been saved.
+pub type Origin = fresh | kept(SavedRoster)
+
 pub type Reader {
   // Each controller that's left out joins this as retired, since only the last records can say
   // whether it may be.
   roster: Roster,
   left_out: Set<Text> = Set(),
   // the roster of the records that are being read, and where each of its names is in the new one
-  pub readonly saved_roster: Record? = none,
-  names: List<Text> = [],
+  pub readonly origin: Origin = :fresh,
   places: List<Source?> = [],
   pub readonly run: Run = Run {},
 }
   // A source's new place has the name that it was saved under.
-  claim @places.size == @names.size and every at, name in @names {
+  claim @places.size == @origin.names().size and every at, name in @origin.names() {
     if @places[at] is some(place) {
       @roster.names.get(place) == name
     } else {
@@ -43,21 +48,27 @@ pub LeftOut is Shown {
   }
 }
 
+pub fn SavedRoster.matches(self, roster: Roster) -> Bool {
+  @names == roster.names and @on_board == roster.on_board
+}
+
+fn Origin.names(self) -> [Text] {
+  match self {
+    :fresh => []
+    :kept(saved) => saved.names
+  }
+}
+
 pub fn Reader.new(roster: Roster) -> Reader { Reader { roster } }
 
-pub fn Reader.read(edit self, take record: Record) fails Damaged {
+pub fn Reader.read(edit self, record: Record) fails Damaged {
   claim never panics
 
   match record {
     :priority(names) => @change_names(names, retired: [])
     :roster(priority, retired) => @change_names(priority, retired)
-    :facts(facts) => {
-      for fact in facts { @add(fact) }
-      return
-    }
+    :facts(facts) => for fact in facts { @add(fact) }
   }
-
-  @saved_roster = record
 }
 
 spec fn is_named_in(names: [Text], roster: Roster, source: Source) -> Bool {
@@ -72,8 +83,8 @@ fn Reader.change_names(edit self, priority: [Text], retired: [Text]) {
       == ((old @run).pending.has(source) and not is_named_in(retired, @roster, source))
   }
 
-  @names = priority + retired
-  @places = find_each(@roster, @names)
+  @origin = :kept(SavedRoster { names: priority + retired, on_board: priority.size })
+  @places = find_each(@roster, @origin.names())
 
   // This is why a controller that has been brought back isn't pending.
   for name in retired {
@@ -87,10 +98,10 @@ fn find_each(roster: Roster, names: [Text]) -> List<Source?> {
 
 fn Reader.add(edit self, fact: Fact) fails Damaged {
   if fact is :controller(source, _)
-      and @names.get(source) is some(name)
+      and @origin.names().get(source) is some(name)
       and @places[source] is none {
     @left_out.add(name)
-    if @roster.add_retired(name) is not none { @places = find_each(@roster, @names) }
+    if @roster.add_retired(name) is not none { @places = find_each(@roster, @origin.names()) }
   }
 
   // After that the run is refused, and only the other names that are left out still matter.
@@ -98,7 +109,7 @@ fn Reader.add(edit self, fact: Fact) fails Damaged {
 }
 
 fn Reader.was_retired(self, name: Text) -> Bool {
-  @saved_roster is some(:roster(_, retired)) and retired.has(name)
+  @origin is :kept(saved) and saved.names[saved.on_board..].has(name)
 }
 
 // Returns the run, and a roster in which each controller that was left out is retired. Those that
