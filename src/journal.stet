@@ -4,7 +4,7 @@ import error
 import io
 import server/config
 import server/wal
-import ./reading { Reader }
+import ./reading { Origin, Reader }
 import ./roster { Roster }
 import ./saved { Damaged, Fact, Record, Run }
 
@@ -24,30 +24,37 @@ const growth_bytes_per_cycle = 96
 
 pub unique type Journal { log: wal.BlockingLog, lock: io.Lock, roster: Roster }
 
-// Takes the folder for this server, and returns the run that's in it, with a roster that has its
-// retired controllers too. The log isn't compacted until it has grown by `min_growth` bytes.
-pub fn open(
-  folder: Path,
-  priority: Roster,
-  retiring: Set<Text>,
-  min_growth: Int,
-) -> (Journal, Roster, Run) {
-  claim if succeeds { result.1.priority() == priority.priority() }
+// The roster is the configured one, followed by the run's retired controllers.
+pub data Opened { journal: Journal, roster: Roster, run: Run }
+
+// Takes the folder for this server, and returns the run that's in it. The log isn't compacted until
+// it has grown by `min_growth` bytes.
+pub fn open(folder: Path, configured: Roster, retiring: Set<Text>, min_growth: Int) -> Opened {
+  claim if succeeds { result.roster.priority() == configured.priority() }
   claim if succeeds {
-    every source in result.2.pending { source < result.1.on_board }
+    every source in result.run.pending { source < result.roster.on_board }
   }
 
-  io.make_folders(folder)
-  lock = io.lock("{folder}/", 0s) catch io.Error { reason: :busy, .. } {
-    fail error.other("another server is using {folder}")
-  }
+  lock = lock_folder(folder)
 
   // Opening the log rewrites it. So it's only read at first, in case the start has to be refused.
-  reader = read_log(folder, priority)
+  reader = read_log(folder, configured)
   origin = copy reader.origin
-  if origin is :fresh { check_is_unused(folder) }
   (roster, run) = reader.finish(retiring)
 
+  var journal = Journal { log: open_log(folder, origin, min_growth), lock, roster }
+  journal.record_start(folder, origin)
+  Opened { journal, roster, run }
+}
+
+fn lock_folder(folder: Path) -> io.Lock {
+  io.make_folders(folder)
+  io.lock("{folder}/", 0s) catch io.Error { reason: :busy, .. } {
+    fail error.other("another server is using {folder}")
+  }
+}
+
+fn open_log(folder: Path, origin: Origin, min_growth: Int) -> wal.BlockingLog {
   // A log that couldn't be found just now mustn't turn out to have records.
   var log = wal.open_blocking(folder, log_name, _ => origin is :kept(_))
   if not log.is_ok() {
@@ -55,15 +62,26 @@ pub fn open(
   }
 
   log.set_checkpoint_size(min_growth)
-  var journal = Journal { log, lock, roster }
-  record = roster_record(roster)
-  if origin is :fresh { journal.append(record) }
-  _ = io.open_to_write("{folder}/{marker_name}")
-
-  // This retires controllers and brings them back, so it comes after all that the disk can refuse.
-  if origin is :kept(previous) and not previous.matches(roster) { journal.append(record) }
-  (journal, roster, run)
+  log
 }
+
+// Leaves the folder marked as a run's, with this start's roster as its latest.
+fn Journal.record_start(edit self, folder: Path, origin: Origin) {
+  match origin {
+    :fresh => {
+      @append(roster_record(@roster))
+      mark_begun(folder)
+    }
+    :kept(previous) => {
+      mark_begun(folder)  // A crash may have come between the first record and the marker.
+
+      // This retires controllers and brings them back, so it follows all that the disk can refuse.
+      if not previous.matches(@roster) { @append(roster_record(@roster)) }
+    }
+  }
+}
+
+fn mark_begun(folder: Path) { _ = io.open_to_write("{folder}/{marker_name}") }
 
 // A run in which nobody has been retired stays readable by a build that has no `roster` record.
 fn roster_record(roster: Roster) -> Record {
@@ -91,8 +109,9 @@ fn is_from_first_start(folder: Path, name: Str, has_log: Bool) -> Bool {
   stat.kind is :file and (has_log or stat.size == 0)
 }
 
-fn read_log(folder: Path, roster: Roster) -> Reader {
-  var reader = Reader.new(roster), fits = true
+// Refuses a run that's damaged or too large, and a folder that has no run but isn't unused.
+fn read_log(folder: Path, configured: Roster) -> Reader {
+  var reader = Reader.new(configured), fits = true
   wal.read(folder, log_name, encoded => {
     record = bytes.try_decode<Record>(encoded) else return false
     fits = has_room_for(record, reader.run.history.size)
@@ -108,6 +127,7 @@ fn read_log(folder: Path, roster: Roster) -> Reader {
     if e.cause is not :missing { fail e }
   }
 
+  if reader.origin is :fresh { check_is_unused(folder) }
   reader
 }
 

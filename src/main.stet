@@ -78,6 +78,6 @@ fn begin_run(
   min_log_growth: Int,
 ) -> (Owner, Journal?) {
   folder = data else return (Owner.new(roster), none)
-  (kept, with_retired, so_far) = journal.open(folder.path(), roster, retiring, min_log_growth)
-  (Owner.restore(with_retired, so_far), kept)
+  opened = journal.open(folder.path(), roster, retiring, min_log_growth)
+  (Owner.restore(opened.roster, take opened.run), take opened.journal)
 }
