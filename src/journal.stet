@@ -2,8 +2,8 @@
 import bytes
 import error
 import io
-import server/config
 import server/wal
+import ./memory
 import ./reading { Origin, Reader }
 import ./roster { Roster }
 import ./saved { Damaged, Fact, Record, Run }
@@ -17,10 +17,6 @@ const torn_name = "run.torn"
 // This empty file is made once the log has its first record. Without it, a log that had been
 // emptied would look like one whose first start was cut short.
 const marker_name = "run.begun"
-
-// This is less than the owner asks for, so a run that went on until it was full still opens, with
-// the log's buffers beside it. It's enough for the history to move to a list of twice the size.
-const growth_bytes_per_cycle = 96
 
 pub unique type Journal { log: wal.BlockingLog, lock: io.Lock, roster: Roster }
 
@@ -135,7 +131,7 @@ fn read_log(folder: Path, configured: Roster) -> Reader {
 fn has_room_for(record: Record, cycles: Size) -> Bool {
   :facts(facts) = record else return true
   adds_cycle = facts.any(fact => fact is :cycle(cycle) and cycle.number > cycles)
-  not adds_cycle or config.has_memory_for_growth(cycles * growth_bytes_per_cycle)
+  not adds_cycle or memory.has_room_to_read(cycles)
 }
 
 // Returns once the facts would survive a power cut.

@@ -10,13 +10,11 @@ import ./arbiter {
 import ./board { Board, Cycle, Source, begins_cycle, continues_cycle, has_moved_on, is_in_entry_of }
 import ./history
 import ./journal { Journal }
+import ./memory
 import ./replies
 import ./requests { Query, Request }
 import ./roster { Roster }
 import ./saved { Controller, Damaged, Fact, Run }
-
-// The history grows by moving to a list of twice the size, which takes this much for each cycle.
-const growth_bytes_per_cycle = 128
 
 pub data Datagram { to: Address, text: Text }
 
@@ -317,7 +315,7 @@ fn Owner.receive(edit self, sender: Address, message: Message) -> Receipt {
     }
   }
 
-  has_room = config.has_memory_for_growth(@arbiter.board.history.size * growth_bytes_per_cycle)
+  has_room = memory.has_room_to_record(@arbiter.board.history.size)
   decided = @arbiter.receive(message, Clock.now(), has_room) catch rejection {
     text = replies.rejected(@roster, @arbiter.board, message, rejection)
     return Receipt { outcome: :rejected(rejection), datagrams: [Datagram { to: sender, text }] }
