@@ -11,28 +11,25 @@ pub type Roster { pub readonly names: List<Text>, pub readonly on_board: Size }
   // A name in a verdict stands for one controller.
   claim every at, name in @names { name != "unknown" and not @names[..at].has(name) }
 
-pub type RosterError = empty | too_many | bad_name(Text) | repeated(Text)
+// The options that take a list of names.
+pub type ListOption = priority | retire
 
-pub RosterError is Shown {
+pub type ListError =
+  | empty(ListOption)
+  | bad_name(ListOption, Text)
+  | repeated(ListOption, Text)
+  | too_many
+  | in_both(Text)
+
+pub ListError is Shown {
   fn text(self) -> LogLine {
     match self {
-      :empty => "--priority names no controller"
+      :empty(option) => "--{option.name} names no controller"
+      :bad_name(:priority, name) => "{name} can't be a controller's name"
+      :bad_name(:retire, name) => "--retire has {name}, which can't be a controller's name"
+      :repeated(option, name) => "--{option.name} names {name} twice"
       :too_many => "--priority names more than {max_controllers} controllers"
-      :bad_name(name) => "{name} can't be a controller's name"
-      :repeated(name) => "--priority names {name} twice"
-    }
-  }
-}
-
-pub type RetireError = nobody | not_a_name(Text) | named_twice(Text) | in_priority(Text)
-
-pub RetireError is Shown {
-  fn text(self) -> LogLine {
-    match self {
-      :nobody => "--retire names no controller"
-      :not_a_name(name) => "--retire has {name}, which can't be a controller's name"
-      :named_twice(name) => "--retire names {name} twice"
-      :in_priority(name) => "{name} can't be in both --priority and --retire"
+      :in_both(name) => "{name} can't be in both --priority and --retire"
     }
   }
 }
@@ -44,8 +41,30 @@ fn is_name(name: Str) -> Bool {
     and name.bytes.all(byte => byte.is_letter() or byte.is_digit() or byte is '-' | '_')
 }
 
-// Reads a list such as "power,lid,timer".
-pub fn Roster.parse(list: Str) -> Roster fails RosterError {
+// Reads a list such as "power,lid,timer", which can't have any of the names that are `taken`. A
+// list to retire can be any length, since names that the run has never heard from have no effect.
+fn parse_list(option: ListOption, list: Str, taken: [Text]) -> Set<Text> fails ListError {
+  claim if succeeds {
+    result.keys().size == list.parts(',').size
+      and every at, name in list.parts(',') { result.keys()[at].bytes == name }
+  }
+
+  claim if succeeds { not result.has("unknown") }
+  claim if succeeds and option is :priority { result.size <= max_controllers }
+
+  if list.is_empty() { fail :empty(option) }
+  var names = Set<Text>()
+  for name in list.split(',') {
+    if not is_name(name) { fail :bad_name(option, name) }
+    if taken.has(name) { fail :in_both(name) }
+    if not names.add(name) { fail :repeated(option, name) }
+    if option is :priority and names.size > max_controllers { fail :too_many }
+  }
+
+  names
+}
+
+pub fn Roster.parse(list: Str) -> Roster fails ListError {
   // The priorities are the operator's, in the order given.
   claim if succeeds {
     result.names.size == list.parts(',').size
@@ -53,30 +72,12 @@ pub fn Roster.parse(list: Str) -> Roster fails RosterError {
       and every at, name in list.parts(',') { result.names[at].bytes == name }
   }
 
-  if list.is_empty() { fail :empty }
-  var names = List<Text>()
-  for name in list.split(',') {
-    if not is_name(name) { fail :bad_name(name) }
-    if names.has(name) { fail :repeated(name) }
-    if names.size == max_controllers { fail :too_many }
-    names.push(name)
-  }
-
+  names = parse_list(:priority, list, taken: []).keys()
   Roster { names, on_board: names.size }
 }
 
-// Reads the list of controllers to retire. It can be any length, since names that the run has never
-// heard from have no effect.
-pub fn Roster.parse_retiring(self, list: Str) -> Set<Text> fails RetireError {
-  if list.is_empty() { fail :nobody }
-  var names = Set<Text>()
-  for name in list.split(',') {
-    if not is_name(name) { fail :not_a_name(name) }
-    if @priority().has(name) { fail :in_priority(name) }
-    if not names.add(name) { fail :named_twice(name) }
-  }
-
-  names
+pub fn Roster.parse_retiring(self, list: Str) -> Set<Text> fails ListError {
+  parse_list(:retire, list, taken: @priority())
 }
 
 // Returns the controller's source, or none if there's no room for it, or it can't have that name.

@@ -5,15 +5,15 @@ test "a source is a place in the list" {
   expect roster.name(1) == "lid-0"
 }
 
-expect Roster.parse("") fails :empty
-expect Roster.parse("lid,timer,lid") fails :repeated("lid")
-expect Roster.parse(each("lid,", "lid, timer", "a=b", "unknown", "é")) fails :bad_name(_)
+expect Roster.parse("") fails :empty(:priority)
+expect Roster.parse("lid,timer,lid") fails :repeated(:priority, "lid")
+expect Roster.parse(each("lid,", "lid, timer", "a=b", "unknown", "é")) fails :bad_name(:priority, _)
 
 test "a roster has up to 128 names of up to 32 bytes" {
   names = List.filled_by(129, i => i.zero_pad(32))
   expect Roster.parse(names[..128].join(",")).find(names[127]) == 127
   expect Roster.parse(names.join(",")) fails :too_many
-  expect Roster.parse("a".repeat(33)) fails :bad_name(_)
+  expect Roster.parse("a".repeat(33)) fails :bad_name(:priority, _)
 }
 
 test "up to 128 retired controllers follow those on the board" {
