@@ -28,7 +28,7 @@ pub data Opened { journal: Journal, roster: Roster, run: Run }
 pub fn open(folder: Path, configured: Roster, retiring: Set<Text>, min_growth: Int) -> Opened {
   claim if succeeds { result.roster.priority() == configured.priority() }
   claim if succeeds {
-    every source in result.run.pending { source < result.roster.on_board }
+    every source in result.run.pending { source < result.roster.on_board_count }
   }
 
   lock = lock_folder(folder)

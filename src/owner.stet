@@ -37,7 +37,7 @@ pub type Owner {
   claim every source: Source { @addresses.has(source) == has_heard_from(@arbiter, source) }
 
   // A retired controller is never pending, so it can't wake the board.
-  claim every source in @arbiter.board.pending { source < @roster.on_board }
+  claim every source in @arbiter.board.pending { source < @roster.on_board_count }
 
   // The priorities and the names never change, and the arbiter is never swapped for a fresh one.
   claim every method {
@@ -47,7 +47,7 @@ pub type Owner {
 pub fn Owner.new(roster: Roster) -> Owner { Owner { roster } }
 
 pub fn Owner.restore(roster: Roster, take run: Run) -> Owner fails Damaged {
-  proved require every source in run.pending { source < roster.on_board }
+  proved require every source in run.pending { source < roster.on_board_count }
 
   // A restart isn't an event. The owner has just what was saved.
   claim if succeeds {
@@ -189,7 +189,7 @@ spec fn mentions(cycle: Cycle, source: Source) -> Bool {
 }
 
 spec fn tells_everyone(owner: Owner, datagrams: [Datagram], cycle: Cycle) -> Bool {
-  told = owner.addresses.entry_list().filter(entry => entry.key < owner.roster.on_board)
+  told = owner.addresses.entry_list().filter(entry => entry.key < owner.roster.on_board_count)
   datagrams.size == told.size and every at, entry in told {
     datagrams[at].to == entry.value
       and owner.roster.names.get(entry.key) is some(name)
@@ -287,7 +287,7 @@ fn Owner.receive(edit self, sender: Address, message: Message) -> Receipt {
   // No cycle comes to blame a retired controller, or to list it as a source.
   claim every at, cycle in @arbiter.board.history {
     every source: Source {
-      if source >= @roster.on_board and mentions(cycle, source) {
+      if source >= @roster.on_board_count and mentions(cycle, source) {
         (old @arbiter.board.history).get(at) is some(was) and mentions(was, source)
       }
     }

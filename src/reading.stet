@@ -5,7 +5,7 @@ import ./roster { Roster, max_retired }
 import ./saved { Damaged, Fact, Record, Run }
 
 // The names in a `priority` or `roster` record, where the retired follow those on the board.
-pub type SavedRoster { names: List<Text>, on_board: Size } where on_board <= names.size
+pub type SavedRoster { names: List<Text>, on_board_count: Size } where on_board_count <= names.size
 
 // A run is fresh until its first roster has been saved.
 pub type Origin = fresh | kept(SavedRoster)
@@ -49,7 +49,7 @@ pub LeftOut is Shown {
 }
 
 pub fn SavedRoster.matches(self, roster: Roster) -> Bool {
-  @names == roster.names and @on_board == roster.on_board
+  @names == roster.names and @on_board_count == roster.on_board_count
 }
 
 fn Origin.names(self) -> [Text] {
@@ -83,7 +83,7 @@ fn Reader.change_names(edit self, priority: [Text], retired: [Text]) {
       == ((old @run).pending.has(source) and not is_named_in(retired, @roster, source))
   }
 
-  @origin = :kept(SavedRoster { names: priority + retired, on_board: priority.size })
+  @origin = :kept(SavedRoster { names: priority + retired, on_board_count: priority.size })
   @places = find_each(@roster, @origin.names())
 
   // This is why a controller that has been brought back isn't pending.
@@ -109,7 +109,7 @@ fn Reader.add(edit self, fact: Fact) fails Damaged {
 }
 
 fn Reader.was_retired(self, name: Text) -> Bool {
-  @origin is :kept(saved) and saved.names[saved.on_board..].has(name)
+  @origin is :kept(saved) and saved.names[saved.on_board_count..].has(name)
 }
 
 // Returns the run, and a roster in which each controller that was left out is retired. Those that
@@ -124,7 +124,8 @@ pub fn Reader.finish(take self, retiring: Set<Text>) -> (Roster, Run) fails Left
     identical(result.0, @roster)
       and identical(result.1, Run { ..@run, pending: result.1.pending })
       and every source: Source {
-        result.1.pending.has(source) == (@run.pending.has(source) and source < @roster.on_board)
+        result.1.pending.has(source)
+          == (@run.pending.has(source) and source < @roster.on_board_count)
       }
   }
 

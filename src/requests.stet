@@ -56,7 +56,7 @@ pub fn parse_message(roster: Roster, datagram: [u8]) -> Message fails ParseError
   claim if succeeds { spells(datagram.word_list(), roster, result) }
 
   // A retired controller's never gets to the owner.
-  claim if succeeds { result.source < roster.on_board }
+  claim if succeeds { result.source < roster.on_board_count }
 
   // Only a foreign datagram goes unanswered, so the first word alone decides that.
   claim (fails :foreign) == not begins_message(datagram)

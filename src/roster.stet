@@ -6,8 +6,9 @@ pub const max_retired = 128
 const max_name_size = 32
 
 // The retired controllers come after those on the board. They're here since the history names them.
-pub type Roster { pub readonly names: List<Text>, pub readonly on_board: Size }
-  where on_board <= max_controllers, on_board <= names.size <= on_board + max_retired
+pub type Roster { pub readonly names: List<Text>, pub readonly on_board_count: Size }
+  where on_board_count <= max_controllers,
+    on_board_count <= names.size <= on_board_count + max_retired
   // A name in a verdict stands for one controller.
   claim every at, name in @names { name != "unknown" and not @names[..at].has(name) }
 
@@ -68,12 +69,12 @@ pub fn Roster.parse(list: Str) -> Roster fails ListError {
   // The priorities are the operator's, in the order given.
   claim if succeeds {
     result.names.size == list.parts(',').size
-      and result.on_board == result.names.size
+      and result.on_board_count == result.names.size
       and every at, name in list.parts(',') { result.names[at].bytes == name }
   }
 
   names = parse_list(:priority, list, taken: []).keys()
-  Roster { names, on_board: names.size }
+  Roster { names, on_board_count: names.size }
 }
 
 pub fn Roster.parse_retiring(self, list: Str) -> Set<Text> fails ListError {
@@ -82,7 +83,7 @@ pub fn Roster.parse_retiring(self, list: Str) -> Set<Text> fails ListError {
 
 // Returns the controller's source, or none if there's no room for it, or it can't have that name.
 pub fn Roster.add_retired(edit self, name: Str) -> Source? {
-  claim @on_board == old @on_board
+  claim @on_board_count == old @on_board_count
   claim if result is some(source) {
     source == (old @names).size and @names == old @names + [name]
   } else {
@@ -94,11 +95,11 @@ pub fn Roster.add_retired(edit self, name: Str) -> Source? {
   Source(@names.size - 1)
 }
 
-pub fn Roster.is_on_board(self, source: Source) -> Bool { source < @on_board }
+pub fn Roster.is_on_board(self, source: Source) -> Bool { source < @on_board_count }
 
-pub fn Roster.priority(self) -> [Text] { @names[..@on_board] }
+pub fn Roster.priority(self) -> [Text] { @names[..@on_board_count] }
 
-pub fn Roster.retired(self) -> [Text] { @names[@on_board..] }
+pub fn Roster.retired(self) -> [Text] { @names[@on_board_count..] }
 
 pub fn Roster.find(self, name: Str) -> Source? {
   claim (result is not none) == @names.has(name)
