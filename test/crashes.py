@@ -7,15 +7,9 @@ import socket
 import subprocess
 import threading
 
-from harness import PORT, QUERY_PORT, accept, ask, command, connect, receive, server
+from harness import PORT, QUERY_PORT, accept, ask, connect, receive, server, start
 
 NAMES = ["power", "lid", "keypad", "radio", "timer"]
-
-
-def start(data):
-    process = subprocess.Popen(command(NAMES, data), stdout=subprocess.PIPE, stderr=subprocess.PIPE)
-    assert process.stdout.readline() == b"ready\n", process.communicate()
-    return process
 
 
 def deliver(client, verb, name, sequence, cycle=""):
@@ -36,13 +30,13 @@ def deliver(client, verb, name, sequence, cycle=""):
 def twenty_kills():
     client = socket.socket(socket.AF_INET, socket.SOCK_DGRAM)
     client.settimeout(0.02)
-    process = start("kills")
+    process = start(NAMES, subprocess.PIPE, "kills")
 
     def restart():
         nonlocal process
         process.kill()
         process.communicate()
-        process = start("kills")
+        process = start(NAMES, subprocess.PIPE, "kills")
 
     try:
         for first in range(1, 201, 10):
@@ -73,16 +67,13 @@ def twenty_kills():
 
 def refused_write():
     power = connect(PORT)
-    process = start("refusal")
-    try:
+    with server(NAMES, subprocess.PIPE, "refusal") as process:
         assert ask(power, "suspending power 1 1") == "ok power 1\n"
         assert ask(power, "suspended power 2 1") == "ok power 2\n"
         resource.prlimit(process.pid, resource.RLIMIT_FSIZE, (0, 0))
         power.send(b"resumed power 3 1")
         _, log = process.communicate(timeout=10)
         assert process.returncode == 1 and b"couldn't be saved" in log, (process.returncode, log)
-    finally:
-        process.kill()
 
     # Any answer or verdict from before would be received first.
     with server(NAMES, subprocess.DEVNULL, "refusal"):

@@ -18,19 +18,36 @@ def command(names, data=None, retire=()):
     return [os.environ["PROGRAM"], "--priority", ",".join(names), *ports, *folder, *retiring]
 
 
-@contextlib.contextmanager
-def server(names, log=None, data=None, retire=(), **env):
+def start(names, log=None, data=None, retire=(), **env):
+    """Returns a server that's ready, which the caller has to stop."""
     process = subprocess.Popen(
         command(names, data, retire), stdout=subprocess.PIPE, stderr=log, env={**os.environ, **env}
     )
+    if process.stdout.readline() != b"ready\n":
+        process.kill()
+        raise AssertionError(f"the server didn't start: {process.communicate()}")
+    return process
+
+
+@contextlib.contextmanager
+def server(names, log=None, data=None, retire=(), **env):
+    process = start(names, log, data, retire, **env)
     try:
-        assert process.stdout.readline() == b"ready\n"
         yield process
         if process.returncode is None:  # It's set only if the test itself has waited for the exit.
             process.terminate()
             assert process.wait(10) == 0
     finally:
         process.kill()
+
+
+def refusal(names, data=None, retire=(), *, exit_code, timeout=10, **env):
+    """Expects a start to be refused with that code, and returns its standard error."""
+    result = subprocess.run(
+        command(names, data, retire), capture_output=True, text=True, timeout=timeout, env={**os.environ, **env}
+    )
+    assert (result.returncode, result.stdout) == (exit_code, ""), result
+    return result.stderr
 
 
 def connect(port):
@@ -56,6 +73,23 @@ def report(client, verb, name, cycle=""):
 def accept(client, verb, name, cycle=""):
     answer = report(client, verb, name, cycle)
     assert answer.startswith(f"ok {name} "), answer
+
+
+def abort_by_lid(lid, cycle):
+    accept(lid, "pending", "lid")
+    assert receive(lid) == f"verdict lid cycle={cycle} abort=lid\n"
+
+
+def fill_history(lid, finish_cycle):
+    """Has the lid begin cycles, each ended by `finish_cycle`, and returns the one that gets `full`."""
+    for cycle in range(1, 1_000_000):
+        answer = report(lid, "suspending", "lid", cycle)
+        if not answer.startswith("ok "):
+            break
+        finish_cycle(lid, cycle)
+
+    assert answer.startswith("full lid ") and cycle > 10_000, (answer, cycle)
+    return cycle
 
 
 def quick_folder():

@@ -1,12 +1,12 @@
 #!/usr/bin/env python3
 """Restarts the built server on a run that filled its memory, and on one of 300,000 cycles."""
-import itertools
-import os
 import pathlib
 import subprocess
 import time
 
-from harness import PORT, QUERY_PORT, accept, ask, command, connect, quick_folder, receive, report, server
+from harness import (
+    PORT, QUERY_PORT, abort_by_lid, accept, ask, connect, fill_history, quick_folder, refusal, server,
+)
 
 
 def contents(folder):
@@ -18,14 +18,7 @@ def full_run(folder):
     names = ["lid", "timer"]
     lid, timer, engineer = connect(PORT), connect(PORT), connect(QUERY_PORT)
     with server(names, subprocess.DEVNULL, folder, STET_MEMORY="16M") as process:
-        for cycle in itertools.count(1):
-            answer = report(lid, "suspending", "lid", cycle)
-            if not answer.startswith("ok "):
-                break
-            accept(lid, "pending", "lid")
-            assert receive(lid) == f"verdict lid cycle={cycle} abort=lid\n"
-
-        assert answer.startswith("full lid ") and cycle > 10_000, (answer, cycle)
+        cycle = fill_history(lid, abort_by_lid)
         history = ask(engineer, "history")
         process.kill()
         process.wait()
@@ -54,17 +47,14 @@ def long_run(folder):
     with server(["lid"], subprocess.DEVNULL, folder):
         for cycle in range(1, 300_001):
             accept(lid, "suspending", "lid", cycle)
-            accept(lid, "pending", "lid")
-            assert receive(lid) == f"verdict lid cycle={cycle} abort=lid\n"
+            abort_by_lid(lid, cycle)
         answers = [ask(engineer, query) for query in queries]
 
     before = contents(folder)
     assert sum(map(len, before.values())) < 150 * 300_000
     for limit in ["16M", "24M", "40M"]:
-        env = {**os.environ, "STET_MEMORY": limit}
-        result = subprocess.run(command(["lid"], folder), capture_output=True, timeout=60, env=env)
-        assert (result.returncode, result.stdout) == (1, b""), result
-        assert b"memory limit" in result.stderr and contents(folder) == before
+        assert "memory limit" in refusal(["lid"], folder, exit_code=1, timeout=60, STET_MEMORY=limit)
+        assert contents(folder) == before
 
     started = time.monotonic()
     with server(["timer", "lid"], None, folder):

@@ -2,7 +2,7 @@
 """Runs the built server with 128 controllers on the board and 128 retired, all with long names."""
 import subprocess
 
-from harness import PORT, QUERY_PORT, accept, ask, command, connect, quick_folder, receive, report, server
+from harness import PORT, QUERY_PORT, accept, ask, connect, quick_folder, receive, refusal, report, server
 
 NAMES = [f"{place:032}" for place in range(256)]
 FIRST, SECOND = NAMES[:128], NAMES[128:]
@@ -40,8 +40,7 @@ def swaps_during_aborts(folder):
 
 
 def one_too_many(folder):
-    refused = subprocess.run(command(SECOND[1:], folder, SECOND[:1]), capture_output=True, timeout=10)
-    assert (refused.returncode, refused.stdout) == (2, b"") and b"129" in refused.stderr, refused
+    assert "129" in refusal(SECOND[1:], folder, retire=SECOND[:1], exit_code=2)
 
     # Bringing one back makes room, and names that were never heard from take none.
     strangers = [f"stranger{number}" for number in range(5000)]
@@ -52,9 +51,8 @@ def one_too_many(folder):
 
 def all_left_out(folder):
     """Each controller on the board is named, and none of those that are retired."""
-    refused = subprocess.run(command(["power"], folder), capture_output=True, text=True, timeout=10)
-    assert (refused.returncode, refused.stdout) == (2, ""), refused
-    assert [name for name in NAMES if name in refused.stderr] == SECOND, refused
+    reason = refusal(["power"], folder, exit_code=2)
+    assert [name for name in NAMES if name in reason] == SECOND, reason
 
 
 with quick_folder() as folder:

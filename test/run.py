@@ -3,7 +3,7 @@
 import subprocess
 import tempfile
 
-from harness import PORT, QUERY_PORT, accept, ask, command, connect, receive, report, server
+from harness import PORT, QUERY_PORT, abort_by_lid, accept, ask, connect, fill_history, receive, refusal, report, server
 
 
 def largest_roster():
@@ -37,20 +37,23 @@ def largest_roster():
         assert status == f"cycle=13 phase=awake pending={','.join(names)}\n"
 
 
-def full_history():
+def wake_by_lid(lid, cycle):
+    accept(lid, "suspended", "lid", cycle)
+    accept(lid, "pending", "lid")
+    accept(lid, "resumed", "lid", cycle)
+    assert receive(lid) == f"verdict lid cycle={cycle} wake=lid\n"
+
+
+def cancel(lid, cycle):
+    accept(lid, "cancelled", "lid", cycle)
+    assert receive(lid) == f"verdict lid cycle={cycle} abort=unknown\n"
+
+
+def full_of_wakes():
     lid, engineer = connect(PORT), connect(QUERY_PORT)
     with server(["lid"], STET_MEMORY="16M"):
-        for cycle in range(1, 1_000_000):
-            answer = report(lid, "suspending", "lid", cycle)
-            if not answer.startswith("ok "):
-                break
-            accept(lid, "suspended", "lid", cycle)
-            accept(lid, "pending", "lid")
-            accept(lid, "resumed", "lid", cycle)
-            assert receive(lid) == f"verdict lid cycle={cycle} wake=lid\n"
-
+        cycle = fill_history(lid, wake_by_lid)
         print("full at cycle", cycle)
-        assert answer.startswith("full lid ") and cycle > 10_000, (answer, cycle)
         assert ask(engineer, "status") == f"cycle={cycle} phase=awake pending=\n"
         assert ask(engineer, "history").startswith(f"cycle={cycle - 1} wake=lid ")
         assert ask(engineer, "history before=2").startswith("cycle=1 wake=lid ")
@@ -60,14 +63,7 @@ def full_during_abort():
     """Memory runs short with a cycle under way. Nobody reads the log, which mustn't hold it up."""
     lid, timer, engineer = connect(PORT), connect(PORT), connect(QUERY_PORT)
     with server(["lid", "timer"], log=subprocess.PIPE, STET_MEMORY="16M"):
-        for cycle in range(1, 1_000_000):
-            answer = report(lid, "suspending", "lid", cycle)
-            if not answer.startswith("ok "):
-                break
-            accept(lid, "pending", "lid")
-            assert receive(lid) == f"verdict lid cycle={cycle} abort=lid\n"
-
-        assert answer.startswith("full lid ") and cycle > 10_000, (answer, cycle)
+        cycle = fill_history(lid, abort_by_lid)
         last = cycle - 1
         assert ask(engineer, "status") == f"cycle={cycle} phase=awake pending=\n"
         assert ask(timer, "pending timer 1") == "ok timer 1\n"
@@ -81,14 +77,7 @@ def full_during_abort():
 def full_of_cancels():
     lid, engineer = connect(PORT), connect(QUERY_PORT)
     with server(["lid"], log=subprocess.DEVNULL, STET_MEMORY="16M"):
-        for cycle in range(1, 1_000_000):
-            answer = report(lid, "suspending", "lid", cycle)
-            if not answer.startswith("ok "):
-                break
-            accept(lid, "cancelled", "lid", cycle)
-            assert receive(lid) == f"verdict lid cycle={cycle} abort=unknown\n"
-
-        assert answer.startswith("full lid ") and cycle > 10_000, (answer, cycle)
+        cycle = fill_history(lid, cancel)
         last = cycle - 1
         accept(lid, "cancelled", "lid", last)
         assert report(lid, "cancelled", "lid", cycle).startswith("early lid ")
@@ -100,12 +89,7 @@ def full_is_logged():
     lid = connect(PORT)
     with tempfile.TemporaryFile("w+") as log:
         with server(["lid"], log, STET_MEMORY="16M"):
-            for cycle in range(1, 1_000_000):
-                if not report(lid, "suspending", "lid", cycle).startswith("ok "):
-                    break
-                accept(lid, "pending", "lid")
-                assert receive(lid) == f"verdict lid cycle={cycle} abort=lid\n"
-
+            cycle = fill_history(lid, abort_by_lid)
             for _ in range(3):
                 assert report(lid, "suspending", "lid", cycle).startswith("full lid ")
 
@@ -116,13 +100,12 @@ def full_is_logged():
 
 def port_in_use():
     with server(["lid"]):
-        second = subprocess.run(command(["lid"]), capture_output=True, timeout=10)
-        assert (second.returncode, second.stdout) == (1, b""), second
+        refusal(["lid"], exit_code=1)
         accept(connect(PORT), "pending", "lid")
 
 
 largest_roster()
-full_history()
+full_of_wakes()
 full_during_abort()
 full_of_cancels()
 full_is_logged()
