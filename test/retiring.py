@@ -8,9 +8,12 @@ NAMES = [f"{place:032}" for place in range(256)]
 FIRST, SECOND = NAMES[:128], NAMES[128:]
 
 
-def swaps_during_aborts(folder):
-    """Each abort lasts through a swap of the whole board, so it has 256 sources."""
-    clients, engineer = {name: connect(PORT) for name in NAMES}, connect(QUERY_PORT)
+def swap_during_aborts(folder):
+    """Makes a run of ten aborts that each last through a swap of the whole board.
+
+    It ends with SECOND on the board and FIRST retired. Returns each controller's socket.
+    """
+    clients = {name: connect(PORT) for name in NAMES}
     for cycle in range(1, 11):
         with server(FIRST, subprocess.DEVNULL, folder, retire=SECOND):
             for name in FIRST:
@@ -27,6 +30,11 @@ def swaps_during_aborts(folder):
             for name in SECOND:
                 accept(clients[name], "pending", name)
 
+    return clients
+
+
+def aborts_have_256_sources(folder):
+    clients, engineer = swap_during_aborts(folder), connect(QUERY_PORT)
     with server(SECOND, None, folder):
         assert report(clients[FIRST[-1]], "pending", FIRST[-1]) == "error unknown-controller\n"
         *newer, more = ask(engineer, f"history source={FIRST[-1]}").splitlines()
@@ -40,6 +48,7 @@ def swaps_during_aborts(folder):
 
 
 def one_too_many(folder):
+    swap_during_aborts(folder)
     assert "129" in refusal(SECOND[1:], folder, retire=SECOND[:1], exit_code=2)
 
     # Bringing one back makes room, and names that were never heard from take none.
@@ -51,11 +60,11 @@ def one_too_many(folder):
 
 def all_left_out(folder):
     """Each controller on the board is named, and none of those that are retired."""
+    swap_during_aborts(folder)
     reason = refusal(["power"], folder, exit_code=2)
     assert [name for name in NAMES if name in reason] == SECOND, reason
 
 
-with quick_folder() as folder:
-    swaps_during_aborts(folder)
-    all_left_out(folder)
-    one_too_many(folder)
+for check in [aborts_have_256_sources, all_left_out, one_too_many]:
+    with quick_folder() as folder:
+        check(folder)

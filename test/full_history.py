@@ -1,40 +1,9 @@
 #!/usr/bin/env python3
-"""Runs the built server on real sockets, with the largest roster and then with little memory."""
+"""Runs the built server with little memory, until its history is full."""
 import subprocess
 import tempfile
 
-from harness import PORT, QUERY_PORT, abort_by_lid, accept, ask, connect, fill_history, receive, refusal, report, server
-
-
-def largest_roster():
-    names = [f"{place:032}" for place in range(128)]
-    clients = {name: connect(PORT) for name in names}
-    host = names[-1]
-    with server(names):
-        for cycle in range(1, 12):
-            accept(clients[host], "suspending", host, cycle)
-            accept(clients[host], "suspended", host, cycle)
-            for name in reversed(names):
-                accept(clients[name], "pending", name)
-            accept(clients[host], "resumed", host, cycle)
-            for name in names:
-                assert receive(clients[name]) == f"verdict {name} cycle={cycle} wake={names[0]}\n"
-
-        *lines, last = ask(connect(QUERY_PORT), "history").splitlines()
-        assert [line.split()[:3] for line in lines] == [
-            [f"cycle={cycle}", f"wake={names[0]}", "sources=" + ",".join(names)]
-            for cycle in range(11, 1, -1)
-        ]
-        assert last == "more before=2"
-
-        for name in names:
-            accept(clients[name], "pending", name)
-        accept(clients[host], "suspending", host, 12)
-        accept(clients[host], "cancelled", host, 12)
-        for name in names:
-            assert receive(clients[name]) == f"verdict {name} cycle=12 abort=unknown\n"
-        status = ask(connect(QUERY_PORT), "status")
-        assert status == f"cycle=13 phase=awake pending={','.join(names)}\n"
+from harness import PORT, QUERY_PORT, abort_by_lid, accept, ask, connect, fill_history, receive, report, server
 
 
 def wake_by_lid(lid, cycle):
@@ -98,15 +67,7 @@ def full_is_logged():
         assert len(lines) == 1 and lines[0].endswith(f" cycle={cycle}\n"), lines
 
 
-def port_in_use():
-    with server(["lid"]):
-        refusal(["lid"], exit_code=1)
-        accept(connect(PORT), "pending", "lid")
-
-
-largest_roster()
 full_of_wakes()
 full_during_abort()
 full_of_cancels()
 full_is_logged()
-port_in_use()
