@@ -1,13 +1,15 @@
 # Wake Reason Arbiter
-A UDP server that says why a simulated board woke. Controllers send it their pending interrupts and the host's suspend notices. At each resume it tells them the highest-priority source that was pending, or `unknown`. A source that latches while suspend is being entered aborts the suspend instead, and a host that gives up on entry by itself gets an abort with no source. Engineers can query the history of every cycle.
+This is a UDP server that tells a firmware team why a simulated board woke. The board's controllers, such as a timer, a radio or a lid sensor, send it their pending interrupts, and say when the host suspends and resumes. At each resume, the server tells them the highest-priority source that was pending, or `unknown` if none was.
 
-## Running it
+A source that latches while the host is still entering suspend aborts the suspend instead. A host that gives up on entry by itself gets an abort with no source. Each attempt to suspend is a *cycle*, and its wake reason or abort is its *verdict*. Engineers can query the history of every cycle to chase spurious wakes.
+
+## Trying it
+Paste this into bash, in the project's folder. It builds the server, starts it in the background, takes the board through one cycle and stops the server. Nothing is saved, so it gives the same answers each time, apart from the times.
+
     stet build
-    tmp/main --priority power,lid,keypad,radio,timer --port 7400 --query-port 7401 --data soak
-
-`--priority` lists the controllers, highest priority first, and each is one source. There can be 128, with names of up to 32 letters, digits, `-` or `_`, other than `unknown`. The server prints `ready`, logs aborts and unknown wakes to standard error, and stops on SIGTERM, with exit code 0. The code is 2 for a bad option, and 1 for any other failure. It listens only on 127.0.0.1, and doesn't check who sent a datagram. `--data` is optional, and [keeps the run on disk](#keeping-the-run). With it, `--retire` [takes controllers out of the run](#retiring-a-controller). If an option is given twice, even with the same value, the server names it and exits with 2.
-
-To try it, in bash:
+    tmp/main --priority power,lid,keypad,radio,timer --port 7400 --query-port 7401 &
+    server=$!
+    sleep 1                           # ready
 
     ask() { (exec 3<>/dev/udp/127.0.0.1/$1; echo "$2" >&3; dd bs=64k count=1 status=none <&3); }
     ask 7400 "suspending power 1 1"   # ok power 1
@@ -16,6 +18,21 @@ To try it, in bash:
     ask 7400 "pending lid 1"          # ok lid 1
     ask 7400 "resumed power 3 1"      # ok power 3 cycle=1 wake=lid
     ask 7401 "history"                # cycle=1 wake=lid sources=lid,timer began=… ended=…, and then end
+
+    kill $server; wait $server
+
+The timer and the lid both latched while the board was asleep. The lid is the reason, since it comes first in `--priority`.
+
+## Options
+| Option | Meaning |
+|-|-|
+| `--priority NAMES` | The controllers, highest priority first. Each is one source. There can be 128, with names of up to 32 letters, digits, `-` or `_`, other than `unknown` |
+| `--port N` | The port that [controllers send to](#what-controllers-send) |
+| `--query-port N` | Another port, that [engineers send to](#what-engineers-send) |
+| `--data DIR` | An optional folder that [keeps the run](#keeping-the-run), so that a restart carries on |
+| `--retire NAMES` | With `--data`, controllers to [take out of the run](#retiring-a-controller) |
+
+The server prints `ready`, logs aborts and unknown wakes to standard error, and runs until it gets SIGTERM. It listens only on 127.0.0.1, and doesn't check who sent a datagram. It exits with 0 after SIGTERM, with 2 for a bad option, and with 1 for any other failure. An option that's given twice is a bad one, even with the same value, and the server names it.
 
 ## What controllers send
 A datagram is one line of up to 512 bytes. SEQ is the controller's own sequence number, from 0 to 2^64 - 1, which may skip but never wraps. CYCLE counts the host's attempts to suspend, from 1. Any controller may send a notice, and several may send the same one.
@@ -62,6 +79,10 @@ These go to the query port.
 The whole history is kept in memory, with or without `--data`. Each 100 MB holds about 300,000 cycles, and `STET_MEMORY=2G` sets the limit. Once it's reached, recording stops. The first `full` after each start logs `warn: history is full cycle=N` to standard error, where N is the cycle that was refused. Later ones log nothing, and `status` doesn't show it.
 
 ## Keeping the run
+A *run* is the history, the board's state and what's known of each controller. This keeps it in the folder `soak`. The server holds the terminal, so send to it from another one. The run remembers its sequence numbers, so the example's messages get `ignored` the second time, until you begin a fresh run.
+
+    tmp/main --priority power,lid,keypad,radio,timer --port 7400 --query-port 7401 --data soak
+
 With `--data DIR`, each accepted message is synced to disk before it's answered, so the disk sets the pace. So is the end of an abort by a notice that gets `full`. After SIGTERM, a kill or a power cut, a start on the same DIR has the same history, cycle, phase, pending sources, sequence numbers and addresses by the time it prints `ready`. A cycle that was under way goes on, and no verdict is sent or logged again. A message that wasn't answered was kept whole or not at all, so send it again. Without the option, the server writes no files.
 
 **To begin a fresh run,** name a folder that's missing or empty. It may have `lost+found`, and whatever a first start left when it crashed. Anything else gets the start refused, such as `run.sh` or a compressed run's `run.0.gz`, though a run that's already there may have other files beside it. To reuse the name, stop the server and move or remove the whole folder. The host then counts from cycle 1.
@@ -102,43 +123,38 @@ A build from before `--retire` may refuse a run in which a controller has been r
 - `--data soak/.` is refused as an invalid path. `soak` and `soak/` work.
 
 ## What's proved
-One task, the *owner*, holds the run and takes each controller's message in turn. These are proved of every message, from when the owner takes it until it has worded the datagrams to send (`Owner.receive` in src/owner.stet):
-- A resume from sleep gets exactly one reason. It's the highest-priority source that was pending, or unknown if none was. The cycle's `sources` are exactly those that were pending, in order of priority.
-- A `pending` that's accepted during suspend entry is recorded in an abort and leaves its source not pending, so the source can't be a wake reason unless it's reported again.
-- However short memory is, an abort's `sources` are only those whose reports arrived during that cycle's entry. The entry is over once a notice of a later step or cycle is accepted or gets `full`.
-- A `cancelled` that's accepted during its cycle's entry leaves the board awake, with the same sources pending. If no `pending` was accepted during that entry, the cycle ends then as `abort=unknown`, with no sources, and nothing else gives that verdict. Otherwise the abort and its sources stand.
-- A notice of a step that has passed, such as `cancelled` for a cycle that's asleep or over, doesn't change the board or the history.
-- For each verdict, one datagram is addressed to each controller that has had a message accepted and isn't retired, and to no other, at the address of its latest. They all give the verdict that's in the history, and so does every `ok` or `ignored` that answers a notice about that cycle.
-- A message whose sequence number isn't newer is answered `ignored`. It doesn't change the board, a sequence number or an address, and nor does a notice that's `early`. One that gets `full` leaves the board awake, with the same history, pending sources, sequence numbers and addresses.
-- The answer is `ok` just when the message was accepted. A newer report always is, and so is a newer notice of the next step of a cycle that's under way, or one that cancels its entry, however short memory is. `full` only answers a notice that would begin a cycle, and only when the memory check said that there's no room.
-- The history has every verdict, once and in order, and a cycle's verdict and times never change.
+`stet prove` proves these for every input. The first two groups follow a message from when it has been parsed until its datagrams have been worded, and hold however short memory is.
 
-That a run survives a restart is only tested as a whole. These steps of it are proved:
-- While the owner has a `--data` folder, an accepted message gets no answer, verdict or log line until its changes have been saved. Stet's write-ahead log does the syncing. A `full` that ends an abort isn't answered until the phase and the pending sources have been saved, and it saves nothing else. Any other message that isn't accepted saves nothing.
-- An accepted message's changes are complete. Added to a run that was up to date, they give exactly the board and history that the message left, and change that controller's number and address and no other's.
-- The owner starts with exactly the history, phase, pending sources, sequence numbers and addresses that it's handed, and the rules above hold from there.
-- When a saved record is converted to a new `--priority`, it names the same controllers in the same order, and nothing else in it changes.
+**Verdicts**
+- A resume from sleep gets exactly one reason: the highest-priority source that was pending, or unknown if none was. Its `sources` are exactly those that were pending, in order of priority.
+- An abort's `sources` are exactly those whose `pending` was accepted during that cycle's entry, which ends once a notice of a later step or cycle is accepted or gets `full`. Such a source can't be a wake reason unless it's reported again.
+- `abort=unknown` is given just when the host cancels an entry before any latch. Cancelling an entry leaves the board awake, with the same sources pending.
+- The history has every verdict, once and in order, and a verdict and its times never change.
+- Each verdict is addressed once to each controller that has had a message accepted and isn't retired, at its latest address, and to no other. An `ok` or `ignored` about that cycle gives the same verdict.
 
-These are proved of retiring:
-- A retired controller is never pending. No cycle comes to name it as its reason or among its `sources`, and the parser accepts no datagram of its. That the owner is only handed messages from controllers on the board is checked on every message.
-- The step that retires controllers only stops them from being pending. Every other source is pending just if it was, and the phase, history, sequence numbers and addresses stay the same. So it is when an earlier retirement is read back.
-- The controllers on the board are those of `--priority`, whatever was saved.
+**Answers**
+- The answer is `ok` just when the message was accepted. A newer report always is, and so is a newer notice that continues or cancels the cycle under way.
+- A message that isn't newer gets `ignored`, and changes nothing. An `early` notice changes nothing either, and one of a step that has passed leaves the board and the history alone.
+- `full` only answers a notice that would begin a cycle, when the memory check found no room. It ends any abort, and changes nothing else in the run.
 
-The rest of keeping a run and retiring is only tested:
-- that `--data` gives the owner its folder, and that the owner is handed the run as it was read;
-- reading the records back in order, converting each from the list that it was saved under, and dropping a write that was cut short;
-- compaction, which rewrites the whole run on disk while the server works;
-- reading `--retire`, finding who has been left out, and remembering who's retired;
-- each refusal to start, that queries write nothing, and that the server stops when a save fails.
+**Keeping a run and retiring**
+- While the server has a folder, an accepted message isn't answered, announced or logged until all that it changed has been saved by Stet's write-ahead log. A `full` that ends an abort is saved first too, and no other refusal saves anything.
+- Once a run has been read and handed over, the server carries on from exactly that state. Converting a saved record to a new `--priority` keeps the controllers that it names, and their order.
+- A retired controller is never pending, no cycle comes to name it, and no datagram of its is accepted. Retiring it changes nothing else in the run.
 
-These are proved of reading what's sent, and of searching the history:
-- If the priority list is accepted, its names keep their order and are all different. If a controller's datagram is accepted by the parser, the message has the controller, number and meaning that it spells. That valid ones are accepted is only tested.
-- The parsers take a datagram as a request, to be accepted or given an error, just when it begins with one of that port's words.
-- A search returns just the cycles that match, newest first and at most ten to a page, and following `more before=N` skips none and repeats none. Reading its filters, wording its page and ending one that wouldn't fit in a datagram are only tested.
-- Parsing a datagram, deciding a verdict and searching the history can't panic.
+**Parsing and searching**
+- The controllers on the board are those of `--priority`, in that order, whatever was saved.
+- A datagram that's accepted has the controller, number and meaning that it spells. A parser passes over a datagram just when it doesn't begin with one of that port's words.
+- A search finds just the cycles that match, newest first and at most ten to a page. Following its pages skips none and repeats none.
+- Parsing a datagram, deciding a verdict and searching can't panic.
 
-The proofs are about calls that return, so they don't show that the process has the memory to finish one. Whether the memory check leaves enough is only tested. So are the sockets, the mailbox and the owner's loop, which carry each datagram in and out, the rest of each answer's words, `status`, logging, including `history is full`, and the exit codes. The network may still lose a verdict.
+## What's only tested
+- **Restarts.** That a run survives one is only tested as a whole. So are opening the folder, reading it back, choosing the list to convert each record from, dropping a write that was cut short, handing the folder and its run to the server, and compaction.
+- **Starts and stops.** This covers each refusal to start, reading `--retire`, finding who's left out, remembering who's retired, stopping when a save fails, and the exit codes.
+- **Delivery.** This covers the sockets and the loop that carry each datagram in and out, and that every valid datagram is parsed. The network may still lose a verdict.
+- **Queries and words.** This covers `status`, reading filters, wording a page and fitting it in a datagram, that queries write nothing, the rest of each answer's words, and the log.
+- **Memory.** The proofs don't show that the memory check leaves enough to finish a message.
 
-That each source in a reply has a name is checked at run time. Only a bug could fail that check, and it would stop the server.
+Two things are checked at run time instead: that a parsed message is from a controller on the board, and that each source in a reply has a name. Only a bug could fail them, and it would stop the server.
 
-The tests compare the rules, and the whole server's datagrams and log, with a plain model as memory runs short and comes back, and each abort's blame with what a simulated host really did. They also run several controllers at once on a simulated network that loses, repeats and delays datagrams, and run the built server with the largest roster and until its memory is full. With `--data`, they compare the server with the model through power cuts, changes of priority and retirements, inject crashes and disk faults from the first start on, kill the built server as it works, and restart it on a full run, on 300,000 cycles, and with 128 controllers on the board and 128 retired.
+`stet test --scripts` compares the server with a plain model, through memory shortages, power cuts and retirements. It runs several controllers at once on a simulated network that loses, repeats and delays datagrams, and injects crashes and disk faults. It also runs the built server with the most controllers, with 300,000 cycles and until its memory is full, and kills it as it works.
